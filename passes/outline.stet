@@ -1,0 +1,113 @@
+// Lays a tree of blocks out in lists, so that the later passes are plain loops. Nothing recurses,
+// so blocks can nest to any depth.
+
+import ../unnest { Block, Dialect, Item, NoParent, Piece, Traced }
+
+pub type Outline<D: Dialect> {
+  // One for each block, in the order that they open.
+  pub readonly headers: List<Header<D>>,
+  // Every declaration, in the order that they were written.
+  pub readonly runs: List<Run<D>>,
+}
+
+// What a block applies to, with nothing left implicit: it has at least one selector, and each says
+// where its parent goes.
+pub data Header<D: Dialect> {
+  // The position of the enclosing block's header.
+  parent: Size?,
+  selectors: List<List<Piece<D.Part>>>,
+}
+
+// Declarations that follow each other in one block, with no nested block between them.
+pub data Run<D: Dialect> { header: Size, declarations: List<Traced<D>> }
+
+// A block that has been opened, and the items that it has left.
+type OpenBlock<D: Dialect> {
+  header: Size,
+  source: D.Source,
+  // Whether this block or one around it has a selector.
+  has_selector: Bool,
+  rest: [Item<D>],
+}
+
+pub fn Outline.of(dialect: D, blocks: [Block<D>]) -> Outline<D> {
+  var outline = Outline<D> { headers: [], runs: [] }
+  joiner = dialect.joiner()
+  for block in blocks { outline.add_tree(block, joiner) }
+  outline
+}
+
+fn Outline.add_tree(edit self, root: Block<D>, joiner: [D.Part]) {
+  var stack: List<OpenBlock<D>> = [@open(root, none, false, joiner)]
+  while stack.pop() is some(current) {
+    first = current.rest.first() else continue
+    match first {
+      :block(block) => {
+        inner = @open(block, current.header, current.has_selector, joiner)
+        stack.push(OpenBlock { ..current, rest: current.rest[1..] })
+        stack.push(inner)
+      }
+      :declaration(_) => {
+        declarations = leading_declarations(current.rest, current.source)
+        stack.push(OpenBlock { ..current, rest: current.rest[declarations.size..] })
+        @runs.push(Run { header: current.header, declarations })
+      }
+    }
+  }
+}
+
+fn Outline.open(
+  edit self,
+  block: Block<D>,
+  parent: Size?,
+  is_in_selector: Bool,
+  joiner: [D.Part],
+) -> OpenBlock<D> {
+  from block
+
+  @headers.push(Header { parent, selectors: explicit_selectors(block, is_in_selector, joiner) })
+  OpenBlock {
+    header: @headers.size - 1,
+    source: block.source,
+    has_selector: is_in_selector or not block.selectors.is_empty(),
+    rest: block.items,
+  }
+}
+
+fn explicit_selectors<D: Dialect>(
+  block: Block<D>,
+  is_in_selector: Bool,
+  joiner: [D.Part],
+) -> List<List<Piece<D.Part>>> {
+  if block.selectors.is_empty() { return [[:parent]] }
+  if is_in_selector {
+    return block.selectors.map(selector => with_parent(selector, joiner))
+  }
+
+  if block.selectors.any(selector => selector.has(:parent)) {
+    fail NoParent { source: block.source }
+  }
+
+  block.selectors
+}
+
+fn with_parent<Part: Equal + Copy>(selector: [Piece<Part>], joiner: [Part]) -> List<Piece<Part>> {
+  var pieces = List<Piece<Part>>()
+  if not selector.has(:parent) {
+    pieces.push(:parent)
+    for part in joiner { pieces.push(:part(part)) }
+  }
+
+  pieces.extend(selector)
+  pieces
+}
+
+fn leading_declarations<D: Dialect>(items: [Item<D>], source: D.Source) -> List<Traced<D>> {
+  var declarations = List<Traced<D>>()
+  for item in items {
+    :declaration(declaration) = item else break
+    declarations.push(Traced { declaration, source })
+  }
+
+  declarations
+}

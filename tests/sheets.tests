@@ -1,0 +1,67 @@
+// A small dialect of CSS, so that the tests can give blocks and rules as text.
+
+import unnest { Block, Dialect, Item, Piece, Rule }
+
+pub data Css {}
+
+pub Css is Dialect {
+  Part = Char
+  Declaration = Text
+  Source = Int  // Blocks are numbered from 1, in the order that they open.
+
+  fn joiner(self) -> List<Char> { [' '] }
+}
+
+// Reads text such as `a, b { x: 1; &.c { y: 2; } }`. Each declaration ends with a semicolon.
+pub fn parse(text: Str) -> List<Block<Css>> {
+  var blocks = List<Block<Css>>(), open = List<Block<Css>>(), pending = "", opened = 0
+  for char in text.chars {
+    match char {
+      '{' => {
+        opened += 1
+        open.push(parse_header(pending.trim(), opened))
+      }
+      ';' => open[open.size - 1].items.push(:declaration(pending.trim()))
+      '}' => {
+        block = open.pop() else panic("a brace closes nothing")
+        if edit open.last() is some(outer) {
+          outer.items.push(:block(block))
+        } else {
+          blocks.push(block)
+        }
+      }
+      else => {
+        pending.push_char(char)
+        continue
+      }
+    }
+
+    pending.clear()
+  }
+
+  blocks
+}
+
+fn parse_header(text: Str, source: Int) -> Block<Css> {
+  Block { source, selectors: split_commas(text).map(parse_selector), items: [] }
+}
+
+fn split_commas(text: Str) -> List<Str> {
+  if text.is_blank() { [] } else { text.split(',').map(each => each.trim()) }
+}
+
+fn parse_selector(text: Str) -> List<Piece<Char>> {
+  text.char_list().map(char => if char == '&' { :parent } else { :part(char) })
+}
+
+pub fn show(rules: [Rule<Css>]) -> Text { rules.map(show_rule).join(" ") }
+
+fn show_rule(rule: Rule<Css>) -> Text {
+  var text = ""
+  for char in rule.selector { text.push_char(char) }
+  text.add(" \{ ")
+  for traced in rule.declarations { text.add("{traced.declaration}; ") }
+  text + "}"
+}
+
+pub fn expanded(text: Str) -> Text { show(unnest.expand(Css {}, parse(text))) }
