@@ -10,12 +10,13 @@ pub type Outline<D: Dialect> {
   pub readonly runs: List<Run<D>>,
 }
 
-// What a block applies to, with nothing left implicit: it has at least one selector, and each says
-// where its parent goes.
+// What a block applies to, with nothing left implicit: it has at least one selector and one list of
+// conditions, and each selector says where its parent goes.
 pub data Header<D: Dialect> {
   // The position of the enclosing block's header.
   parent: Size?,
   selectors: List<List<Piece<D.Part>>>,
+  conditions: List<List<D.Condition>>,
 }
 
 // Declarations that follow each other in one block, with no nested block between them.
@@ -65,7 +66,12 @@ fn Outline.open(
 ) -> OpenBlock<D> {
   from block
 
-  @headers.push(Header { parent, selectors: explicit_selectors(block, is_in_selector, joiner) })
+  @headers.push(Header {
+    parent,
+    selectors: explicit_selectors(block, is_in_selector, joiner),
+    conditions: if block.conditions.is_empty() { [[]] } else { block.conditions },
+  })
+
   OpenBlock {
     header: @headers.size - 1,
     source: block.source,

@@ -6,13 +6,21 @@ pub data Css {}
 
 pub Css is Dialect {
   Part = Char
+  Condition = Text
   Declaration = Text
   Source = Int  // Blocks are numbered from 1, in the order that they open.
 
   fn joiner(self) -> List<Char> { [' '] }
+
+  // `!c` is the opposite of `c`, `c|d` needs one of the two, and nothing matches two ids.
+  fn is_contradictory(self, conditions: [Text], selector: [Char]) -> Bool {
+    conditions.any(condition => condition.split('|').all(option => conditions.has("!{option}")))
+      or selector.count(char => char == '#') > 1
+  }
 }
 
 // Reads text such as `a, b { x: 1; &.c { y: 2; } }`. Each declaration ends with a semicolon.
+// Conditions follow an @, as in `a @ screen wide, print { … }`.
 pub fn parse(text: Str) -> List<Block<Css>> {
   var blocks = List<Block<Css>>(), open = List<Block<Css>>(), pending = "", opened = 0
   for char in text.chars {
@@ -43,7 +51,13 @@ pub fn parse(text: Str) -> List<Block<Css>> {
 }
 
 fn parse_header(text: Str, source: Int) -> Block<Css> {
-  Block { source, selectors: split_commas(text).map(parse_selector), items: [] }
+  (selectors, conditions) = text.cut('@')
+  Block {
+    source,
+    selectors: split_commas(selectors).map(parse_selector),
+    conditions: split_commas(conditions else "").map(all => all.words().map(word => copy word)),
+    items: [],
+  }
 }
 
 fn split_commas(text: Str) -> List<Str> {
@@ -59,6 +73,7 @@ pub fn show(rules: [Rule<Css>]) -> Text { rules.map(show_rule).join(" ") }
 fn show_rule(rule: Rule<Css>) -> Text {
   var text = ""
   for char in rule.selector { text.push_char(char) }
+  if not rule.conditions.is_empty() { text.add(" @ {rule.conditions.join(" ")}") }
   text.add(" \{ ")
   for traced in rule.declarations { text.add("{traced.declaration}; ") }
   text + "}"
