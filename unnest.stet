@@ -3,6 +3,7 @@
 
 pub module
 
+import ./passes/counting
 import ./passes/expansion
 import ./passes/outline { Outline }
 
@@ -58,7 +59,36 @@ pub data Traced<D: Dialect> { declaration: D.Declaration, source: D.Source }
 // would turn `&:hover` into a rule for everything that's hovered over.
 pub data NoParent<Source> { source: Source }
 
-pub fn expand<D: Dialect>(dialect: D, blocks: [Block<D>]) -> List<Rule<D>>
-    fails NoParent<D.Source> {
-  expansion.rules(dialect, Outline.of(dialect, blocks))
+NoParent<Source> is Shown {
+  fn text(self) -> LogLine { "a selector refers to its parent, but has none" }
+}
+
+// The size is what `expanded_size` returns.
+pub data TooLarge { size: Int, limit: Size }
+
+TooLarge is Shown {
+  fn text(self) -> LogLine {
+    if @size == Int.max_value() {
+      return "the expanded size is too large to count, and over the limit of {@limit}"
+    }
+
+    "the expanded size is {@size}, which is over the limit of {@limit}"
+  }
+}
+
+// Returns flat rules in the order that their declarations were written, and merges none of them.
+// If `expanded_size` is over the limit, it fails before it multiplies anything out.
+pub fn expand<D: Dialect>(dialect: D, blocks: [Block<D>], limit: Size) -> List<Rule<D>>
+    fails NoParent<D.Source> | TooLarge {
+  outline = Outline.of(dialect, blocks)
+  size = counting.size(outline)
+  if size > limit { fail TooLarge { size, limit } }
+  expansion.rules(dialect, outline)
+}
+
+// Counts the rules that the blocks multiply out to, plus each one's conditions, selector parts and
+// declarations, before any is dropped or merged. A block with no declarations of its own counts as
+// if it made empty rules. A size that doesn't fit in an Int is given as the largest Int.
+pub fn expanded_size<D: Dialect>(dialect: D, blocks: [Block<D>]) -> Int fails NoParent<D.Source> {
+  counting.size(Outline.of(dialect, blocks))
 }

@@ -17,6 +17,7 @@ pub data Header<D: Dialect> {
   parent: Size?,
   selectors: List<List<Piece<D.Part>>>,
   conditions: List<List<D.Condition>>,
+  has_declarations: Bool,
 }
 
 // Declarations that follow each other in one block, with no nested block between them.
@@ -70,6 +71,7 @@ fn Outline.open(
     parent,
     selectors: explicit_selectors(block, is_in_selector, joiner),
     conditions: if block.conditions.is_empty() { [[]] } else { block.conditions },
+    has_declarations: block.items.any(item => item is :declaration(_)),
   })
 
   OpenBlock {

@@ -1,5 +1,5 @@
 import unnest { Block, NoParent }
-import ./sheets { Css, expanded, parse, show }
+import ./sheets { Css, expanded, parse, roomy_limit, show }
 
 test "blocks without declarations make no rules" {
   expect expanded("") == ""
@@ -35,7 +35,7 @@ test "outside every selector, a rule's selector is empty and nothing is joined t
 
 test "an empty selector, such as a root path, can be a parent" {
   root = Block<Css> { source: 0, selectors: [[]], items: [:block(parse(`&/a { x: 1; }`)[0])] }
-  expect show(unnest.expand(Css {}, [root])) == `/a { x: 1; }`
+  expect show(unnest.expand(Css {}, [root], roomy_limit)) == `/a { x: 1; }`
 }
 
 test "declarations after a nested block come after its rules" {
@@ -44,7 +44,7 @@ test "declarations after a nested block come after its rules" {
 }
 
 test "each declaration names the block that it was written in" {
-  rules = unnest.expand(Css {}, parse(`a { x: 1; b, c { x: 2; } x: 3; } d { x: 4; }`))
+  rules = unnest.expand(Css {}, parse(`a { x: 1; b, c { x: 2; } x: 3; } d { x: 4; }`), roomy_limit)
   expect rules.flat_map(rule => rule.declarations.map(traced => traced.source)) == [1, 2, 2, 1, 3]
 }
 

@@ -2,6 +2,8 @@
 
 import unnest { Block, Dialect, Item, Piece, Rule }
 
+pub const roomy_limit = 1_000_000
+
 pub data Css {}
 
 pub Css is Dialect {
@@ -79,4 +81,4 @@ fn show_rule(rule: Rule<Css>) -> Text {
   text + "}"
 }
 
-pub fn expanded(text: Str) -> Text { show(unnest.expand(Css {}, parse(text))) }
+pub fn expanded(text: Str) -> Text { show(unnest.expand(Css {}, parse(text), roomy_limit)) }
