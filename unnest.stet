@@ -1,10 +1,11 @@
 // Expands nested blocks of selectors, conditions and declarations into a flat list of rules, in
-// which later rules win. Describe your own types with a Dialect, and then call `expand`.
+// which later rules win. Describe your own types with a Dialect, and then call `flatten`.
 
 pub module
 
 import ./passes/counting
 import ./passes/expansion
+import ./passes/merging
 import ./passes/outline { Outline }
 
 // The types that your rules are made of, and what the package has to know about them.
@@ -18,8 +19,15 @@ pub trait Dialect {
   // What a rule sets, such as `color: red`.
   type Declaration: Copy + Owned
 
+  // What declarations compete for, such as `color`.
+  type Property: Key + Copy + Owned
+
   // What identifies a block to you, such as a line number.
   type Source: Key + Copy + Owned
+
+  // Every property that a declaration sets. For a shorthand such as `margin`, list all that it
+  // stands for, or a merge could move it past `margin-top`.
+  properties(self, declaration: Self.Declaration) -> List<Self.Property> uses nothing
 
   // What goes between the parent and a nested selector that doesn't refer to it. In CSS that's the
   // descendant combinator.
@@ -55,6 +63,11 @@ pub data Rule<D: Dialect> {
 // A declaration, with the source of the block that it was written in.
 pub data Traced<D: Dialect> { declaration: D.Declaration, source: D.Source }
 
+// The blocks that this rule came from, each given once. Only a merged rule can have several.
+pub fn Rule.sources(self) -> List<D.Source> {
+  Set.of(@declarations.map(traced => traced.source)).into_list()
+}
+
 // A selector refers to its parent, but no block around it has a selector. Leaving the reference out
 // would turn `&:hover` into a rule for everything that's hovered over.
 pub data NoParent<Source> { source: Source }
@@ -76,6 +89,12 @@ TooLarge is Shown {
   }
 }
 
+// Expands the blocks, and then merges the rules that can be merged.
+pub fn flatten<D: Dialect>(dialect: D, blocks: [Block<D>], limit: Size) -> List<Rule<D>>
+    fails NoParent<D.Source> | TooLarge {
+  merge(dialect, expand(dialect, blocks, limit))
+}
+
 // Returns flat rules in the order that their declarations were written, and merges none of them.
 // If `expanded_size` is over the limit, it fails before it multiplies anything out.
 pub fn expand<D: Dialect>(dialect: D, blocks: [Block<D>], limit: Size) -> List<Rule<D>>
@@ -84,6 +103,13 @@ pub fn expand<D: Dialect>(dialect: D, blocks: [Block<D>], limit: Size) -> List<R
   size = counting.size(outline)
   if size > limit { fail TooLarge { size, limit } }
   expansion.rules(dialect, outline)
+}
+
+// Moves each rule's declarations to the end of the nearest earlier rule that has the same
+// conditions and selector, unless a rule between the two sets one of the properties that would
+// move.
+pub fn merge<D: Dialect>(dialect: D, take rules: List<Rule<D>>) -> List<Rule<D>> {
+  merging.merge(dialect, rules)
 }
 
 // Counts the rules that the blocks multiply out to, plus each one's conditions, selector parts and

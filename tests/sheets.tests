@@ -10,7 +10,13 @@ pub Css is Dialect {
   Part = Char
   Condition = Text
   Declaration = Text
+  Property = Text
   Source = Int  // Blocks are numbered from 1, in the order that they open.
+
+  fn properties(self, declaration: Text) -> List<Text> {
+    (name, _) = declaration.cut(':')
+    if name == "margin" { ["margin-top", "margin-left"] } else { [name] }
+  }
 
   fn joiner(self) -> List<Char> { [' '] }
 
@@ -82,3 +88,4 @@ fn show_rule(rule: Rule<Css>) -> Text {
 }
 
 pub fn expanded(text: Str) -> Text { show(unnest.expand(Css {}, parse(text), roomy_limit)) }
+pub fn flattened(text: Str) -> Text { show(unnest.flatten(Css {}, parse(text), roomy_limit)) }
