@@ -1,0 +1,75 @@
+// Runs inputs that are large in each direction. A pass that recursed would overflow its stack on
+// them, and one that took quadratic time wouldn't finish.
+
+import unnest { Block, Dialect, Item, Piece, Rule }
+
+data Numbers {}
+
+Numbers is Dialect {
+  Part = Int
+  Condition = Int
+  Declaration = Int
+  Property = Int
+  Source = Int
+
+  fn properties(self, declaration: Int) -> List<Int> { [declaration] }
+  fn is_contradictory(self, _conditions: [Int], _selector: [Int]) -> Bool { false }
+}
+
+fn block(take selectors: List<List<Piece<Int>>>, take item: Item<Numbers>) -> Block<Numbers> {
+  Block { source: 0, selectors, items: [item] }
+}
+
+fn alternatives(count: Size) -> List<List<Piece<Int>>> { List.filled_by(count, n => [:part(n)]) }
+
+// Flattens the blocks under the least limit that allows them.
+fn timed(name: Str, blocks: [Block<Numbers>]) -> List<Rule<Numbers>> {
+  size = unnest.expanded_size(Numbers {}, blocks)
+  start = Clock.monotonic()
+  rules = unnest.flatten(Numbers {}, blocks, limit: size)
+  Console.print("{name}: size {size}, {rules.size} rules, in {Clock.monotonic() - start}")
+  rules
+}
+
+fn multiplies_to_a_million_rules() -> Bool {
+  inner = block(alternatives(1000), :declaration(0))
+  rules = timed("wide", [block(alternatives(1000), :block(inner))])
+  rules.size == 1_000_000 and rules[999_999].selector == [999, 999]
+}
+
+fn merges_distant_rules() -> Bool {
+  blocks = List.filled_by(400_000, n => block([[:part(n % 200_000)]], :declaration(n)))
+  rules = timed("distant merges", blocks)
+  rules.size == 200_000 and rules.all(rule => rule.declarations.size == 2)
+}
+
+fn nests_deeply() -> Bool {
+  var inner = block([[:part(2)]], :declaration(0))
+  for _ in 0..200_000 { inner = block([[:parent]], :block(inner)) }
+  timed("deep", [block([[:part(1)]], :block(inner))]) is [rule] and rule.selector == [1, 2]
+}
+
+fn replaces_a_million_references() -> Bool {
+  inner = block([List.filled(1_000_000, Piece<Int>.parent)], :declaration(0))
+  rules = timed("references", [block([[:part(1)]], :block(inner))])
+  rules is [rule] and rule.selector.size == 1_000_000
+}
+
+fn lifts_a_million_conditions() -> Bool {
+  conditions = List.filled_by(1_000_000, n => n / 2)
+  rules =
+    timed("conditions", [Block { source: 0, conditions: [conditions], items: [:declaration(0)] }])
+  rules is [rule] and rule.conditions.size == 500_000
+}
+
+fn main() -> u8 {
+  is_right = multiplies_to_a_million_rules()
+    and merges_distant_rules()
+    and nests_deeply()
+    and replaces_a_million_references()
+    and lifts_a_million_conditions()
+
+  if is_right { return 0 }
+  Log.line("the last input gave the wrong rules")
+  1
+}
