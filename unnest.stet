@@ -92,6 +92,12 @@ TooLarge is Shown {
 // Expands the blocks, and then merges the rules that can be merged.
 pub fn flatten<D: Dialect>(dialect: D, blocks: [Block<D>], limit: Size) -> List<Rule<D>>
     fails NoParent<D.Source> | TooLarge {
+  claim if expand(dialect, blocks, limit) returns unmerged {
+    succeeds and every property: D.Property {
+      identical(cascade(dialect, result, property), cascade(dialect, unmerged, property))
+    }
+  }
+
   merge(dialect, expand(dialect, blocks, limit))
 }
 
@@ -109,6 +115,10 @@ pub fn expand<D: Dialect>(dialect: D, blocks: [Block<D>], limit: Size) -> List<R
 // conditions and selector, unless a rule between the two sets one of the properties that would
 // move.
 pub fn merge<D: Dialect>(dialect: D, take rules: List<Rule<D>>) -> List<Rule<D>> {
+  claim every property: D.Property {
+    identical(cascade(dialect, result, property), cascade(dialect, old rules, property))
+  }
+
   merging.merge(dialect, rules)
 }
 
@@ -117,4 +127,29 @@ pub fn merge<D: Dialect>(dialect: D, take rules: List<Rule<D>>) -> List<Rule<D>>
 // if it made empty rules. A size that doesn't fit in an Int is given as the largest Int.
 pub fn expanded_size<D: Dialect>(dialect: D, blocks: [Block<D>]) -> Int fails NoParent<D.Source> {
   counting.size(Outline.of(dialect, blocks))
+}
+
+// The claims above are written in terms of these definitions, which are never compiled.
+
+// One declaration, and where it applies.
+pub spec data Contender<D: Dialect> {
+  conditions: [D.Condition],
+  selector: [D.Part],
+  traced: Traced<D>,
+}
+
+// Everything that sets a property, in order. An engine gives the property to the last that applies,
+// so two lists of rules mean the same if they have the same cascades.
+pub spec fn cascade<D: Dialect>(
+  dialect: D,
+  rules: [Rule<D>],
+  property: D.Property,
+) -> [Contender<D>] {
+  rules.flat_map(rule => rule.contenders(dialect, property))
+}
+
+pub spec fn Rule.contenders(self, dialect: D, property: D.Property) -> [Contender<D>] {
+  @declarations
+    .filter(traced => dialect.properties(traced.declaration).has(property))
+    .map(traced => Contender { conditions: @conditions, selector: @selector, traced })
 }

@@ -1,6 +1,8 @@
 // Merges rules that have the same conditions and selector, in one pass.
 
-import ../unnest { Dialect, Rule }
+part proofs/merging
+
+import ../unnest { Dialect, Rule, cascade }
 
 // A rule's conditions and selector.
 type Target<D: Dialect> = (List<D.Condition>, List<D.Part>)
@@ -15,17 +17,66 @@ type Merger<D: Dialect> {
 }
 
 pub fn merge<D: Dialect>(dialect: D, take rules: List<Rule<D>>) -> List<Rule<D>> {
+  claim every property: D.Property {
+    identical(cascade(dialect, result, property), cascade(dialect, old rules, property))
+  }
+
   var merger = Merger<D> { rules: [], last_with_target: Map(), last_setter: Map() }
-  for rule in take rules { merger.add(dialect, rule) }
+  for at, rule in take rules {
+    invariant merger.knows_targets()
+    invariant every property: D.Property { merger.knows_setter(dialect, property) }
+    invariant every property: D.Property {
+      identical(
+        cascade(dialect, merger.rules, property),
+        cascade(dialect, (old rules)[..at], property),
+      )
+    }
+
+    merger.add(dialect, rule)
+  }
+
   merger.rules
 }
 
 fn Merger.add(edit self, dialect: D, take rule: Rule<D>) {
+  proved require @knows_targets()
+  proved require every property: D.Property { @knows_setter(dialect, property) }
+  claim @knows_targets()
+  claim every property: D.Property { @knows_setter(dialect, property) }
+  claim every property: D.Property {
+    identical(
+      cascade(dialect, @rules, property),
+      cascade(dialect, old @rules, property) + (old rule).contenders(dialect, property),
+    )
+  }
+
   target = (rule.conditions, rule.selector)
   properties = rule.declarations.flat_map(traced => dialect.properties(traced.declaration))
+  prove every property: D.Property {
+    properties.has(property) == (rule.contenders(dialect, property).size > 0)
+  }
+
   if @last_with_target.get(target) is some(earlier) and not @is_any_set_after(earlier, properties) {
     @rules[earlier].declarations.append(take rule.declarations)
     @record_setter(earlier, properties)
+    prove every property: D.Property {
+      identical(
+        @rules[earlier].contenders(dialect, property),
+        (old @rules)[earlier].contenders(dialect, property)
+          + (old rule).contenders(dialect, property),
+      )
+    } by {
+      contenders_join(dialect, (old @rules)[earlier], old rule, @rules[earlier], property)
+    }
+
+    prove every property: D.Property {
+      identical(
+        cascade(dialect, @rules, property),
+        cascade(dialect, old @rules, property) + (old rule).contenders(dialect, property),
+      )
+    } by {
+      cascade_grows(dialect, old @rules, @rules, earlier, old rule, property)
+    }
   } else {
     @last_with_target.put(target, @rules.size)
     @record_setter(@rules.size, properties)
@@ -38,5 +89,10 @@ fn Merger.is_any_set_after(self, position: Size, properties: [D.Property]) -> Bo
 }
 
 fn Merger.record_setter(edit self, position: Size, properties: [D.Property]) {
+  claim every property: D.Property {
+    @last_setter.get(property)
+      == if properties.has(property) { some(position) } else { (old @last_setter).get(property) }
+  }
+
   for property in properties { @last_setter[property] = position }
 }

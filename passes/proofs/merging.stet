@@ -1,0 +1,65 @@
+// Why a merge leaves each property's cascade as it was.
+
+part of merging
+
+// Each target leads to a rule that has it.
+spec fn Merger.knows_targets(self) -> Bool {
+  every target, at in @last_with_target {
+    at < @rules.size and @rules[at].conditions == target.0 and @rules[at].selector == target.1
+  }
+}
+
+// No rule sets this property after the one that's recorded as the last to.
+spec fn Merger.knows_setter(self, dialect: D, property: D.Property) -> Bool {
+  every at, rule in @rules {
+    if rule.contenders(dialect, property).size > 0 {
+      @last_setter.get(property) is some(last) and at <= last
+    }
+  }
+}
+
+proof fn contenders_join<D: Dialect>(
+  dialect: D,
+  first: Rule<D>,
+  second: Rule<D>,
+  merged: Rule<D>,
+  property: D.Property,
+) {
+  require merged.conditions == first.conditions, merged.conditions == second.conditions
+  require merged.selector == first.selector, merged.selector == second.selector
+  require identical(merged.declarations, first.declarations + second.declarations)
+  claim identical(
+    merged.contenders(dialect, property),
+    first.contenders(dialect, property) + second.contenders(dialect, property),
+  )
+}
+
+// Adding contenders to one rule adds them to the end of the cascade, if no later rule has any.
+proof fn cascade_grows<D: Dialect>(
+  dialect: D,
+  before: [Rule<D>],
+  after: [Rule<D>],
+  at: Int,
+  moved: Rule<D>,
+  property: D.Property,
+) {
+  spec added = moved.contenders(dialect, property)
+
+  require 0 <= at < before.size, after.size == before.size
+  require identical(after, before.with_item_at(at, after[at]))
+  require identical(
+    after[at].contenders(dialect, property),
+    before[at].contenders(dialect, property) + added,
+  )
+  require added.size == 0
+    or every later in at + 1..before.size { before[later].contenders(dialect, property).size == 0 }
+
+  claim identical(cascade(dialect, after, property), cascade(dialect, before, property) + added)
+
+  last = before.size - 1
+  if at < last {
+    cascade_grows(dialect, before[..last], after[..last], at, moved, property)
+  } else {
+    prove identical(before[..last], after[..last])
+  }
+}
