@@ -4,6 +4,7 @@
 // largest Int. That's above any limit, so it can't change what's refused.
 
 import ../unnest { Dialect, Piece }
+import ./extents { Extent, ScopeExtent }
 import ./outline { Header, Outline }
 
 type Count = Int where it >= 0
@@ -14,14 +15,23 @@ type Tally { alternatives: Count, items: Count }
 type ScopeTally { conditions: Tally, selectors: Tally }
 
 pub fn size<D: Dialect>(outline: Outline<D>) -> Int {
+  claim result == capped(extents.size(outline))
+
   scopes = tally_scopes(outline.headers)
   var total: Count = 0
-  for run in outline.runs {
+  for at, run in outline.runs {
+    invariant total == capped(extents.size_of_runs(outline.headers, outline.runs[..at]))
+
     total = plus(total, scopes[run.header].size_of_rules(run.declarations.size))
   }
 
   // A block with no declarations makes no rules, but it's still multiplied out.
   for at, header in outline.headers {
+    invariant total == capped(
+      extents.size_of_runs(outline.headers, outline.runs)
+        + extents.size_of_bare_blocks(outline.headers, at)
+    )
+
     if not header.has_declarations { total = plus(total, scopes[at].size_of_rules(0)) }
   }
 
@@ -29,34 +39,74 @@ pub fn size<D: Dialect>(outline: Outline<D>) -> Int {
 }
 
 fn tally_scopes<D: Dialect>(headers: [Header<D>]) -> List<ScopeTally> {
+  claim result.size == headers.size
+  claim every at, scope in result { scope.counts(extents.of_scope(headers, at)) }
+
   top = ScopeTally { conditions: Tally.single(0), selectors: Tally.single(0) }
   var scopes = List<ScopeTally>()
-  for header in headers {
+  for done, header in headers {
+    invariant scopes.size == done
+    invariant every at, scope in scopes { scope.counts(extents.of_scope(headers, at)) }
+
     outer = if header.parent is some(parent) { scopes[parent] } else { top }
-    scopes.push(ScopeTally {
-      conditions: outer.conditions.product(tally_conditions(header.conditions)),
-      selectors: tally_selectors(header.selectors, outer.selectors),
-    })
+    scopes.push(outer.enter(header))
   }
 
   scopes
 }
 
+fn ScopeTally.enter<D: Dialect>(self, header: Header<D>) -> ScopeTally {
+  claim every exact: ScopeExtent {
+    if @counts(exact) { result.counts(exact.enter(header)) }
+  }
+
+  ScopeTally {
+    conditions: @conditions.product(tally_conditions(header.conditions)),
+    selectors: tally_selectors(header.selectors, @selectors),
+  }
+}
+
 fn tally_conditions<Condition>(alternatives: [List<Condition>]) -> Tally {
+  claim result.counts(Extent.of(alternatives))
+
   var all = Tally { alternatives: 0, items: 0 }
-  for conditions in alternatives { all = all.union(Tally.single(conditions.size)) }
+  for at, conditions in alternatives {
+    invariant all.counts(Extent.of(alternatives[..at]))
+
+    all = all.union(Tally.single(conditions.size))
+  }
+
   all
 }
 
 fn tally_selectors<Part>(selectors: [List<Piece<Part>>], parents: Tally) -> Tally {
+  claim every exact: Extent {
+    if parents.counts(exact) { result.counts(extents.of_selectors(selectors, exact)) }
+  }
+
   var all = Tally { alternatives: 0, items: 0 }
-  for selector in selectors { all = all.union(tally_selector(selector, parents)) }
+  for at, selector in selectors {
+    invariant every exact: Extent {
+      if parents.counts(exact) { all.counts(extents.of_selectors(selectors[..at], exact)) }
+    }
+
+    all = all.union(tally_selector(selector, parents))
+  }
+
   all
 }
 
 fn tally_selector<Part>(selector: [Piece<Part>], parents: Tally) -> Tally {
+  claim every exact: Extent {
+    if parents.counts(exact) { result.counts(extents.of_selector(selector, exact)) }
+  }
+
   var heads = Tally.single(0)
-  for piece in selector {
+  for at, piece in selector {
+    invariant every exact: Extent {
+      if parents.counts(exact) { heads.counts(extents.of_selector(selector[..at], exact)) }
+    }
+
     heads = heads.product(if piece is :parent { parents } else { Tally.single(1) })
   }
 
@@ -65,6 +115,10 @@ fn tally_selector<Part>(selector: [Piece<Part>], parents: Tally) -> Tally {
 
 // Each rule counts once for itself, and once for each condition, part and declaration.
 fn ScopeTally.size_of_rules(self, declarations: Size) -> Count {
+  claim every exact: ScopeExtent {
+    if @counts(exact) { result == capped(exact.size_of_rules(declarations)) }
+  }
+
   @conditions.product(@selectors).product(Tally.single(1 + declarations)).items
 }
 
@@ -77,6 +131,16 @@ fn Tally.union(self, other: Tally) -> Tally {
 
 // The tally of each of these alternatives followed by each of the tails.
 fn Tally.product(self, tails: Tally) -> Tally {
+  claim every left: Extent {
+    every right: Extent {
+      if @counts(left) and tails.counts(right) { result.counts(left.product(right)) }
+    }
+  } by {
+    capping_commutes(left.alternatives, right.alternatives)
+    capping_commutes(left.items, right.alternatives)
+    capping_commutes(left.alternatives, right.items)
+  }
+
   Tally {
     alternatives: times(@alternatives, tails.alternatives),
     items: plus(times(@items, tails.alternatives), times(@alternatives, tails.items)),
@@ -85,3 +149,18 @@ fn Tally.product(self, tails: Tally) -> Tally {
 
 fn plus(a: Count, b: Count) -> Count { a.saturating_add(b) }
 fn times(a: Count, b: Count) -> Count { a.saturating_mul(b) }
+
+pub spec fn capped(exact: Int) -> Int { min(exact, Int.max_value()) }
+
+spec fn Tally.counts(self, exact: Extent) -> Bool {
+  @alternatives == capped(exact.alternatives) and @items == capped(exact.items)
+}
+
+spec fn ScopeTally.counts(self, exact: ScopeExtent) -> Bool {
+  @conditions.counts(exact.conditions) and @selectors.counts(exact.selectors)
+}
+
+proof fn capping_commutes(a: Int, b: Int) {
+  require a >= 0, b >= 0
+  claim capped(capped(a) * capped(b)) == capped(a * b)
+}
