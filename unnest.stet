@@ -92,6 +92,10 @@ TooLarge is Shown {
 // Expands the blocks, and then merges the rules that can be merged.
 pub fn flatten<D: Dialect>(dialect: D, blocks: [Block<D>], limit: Size) -> List<Rule<D>>
     fails NoParent<D.Source> | TooLarge {
+  claim if succeeds {
+    total_size(result) <= limit and are_consistent(dialect, result)
+  }
+
   claim if expand(dialect, blocks, limit) returns unmerged {
     succeeds and every property: D.Property {
       identical(cascade(dialect, result, property), cascade(dialect, unmerged, property))
@@ -105,6 +109,12 @@ pub fn flatten<D: Dialect>(dialect: D, blocks: [Block<D>], limit: Size) -> List<
 // If `expanded_size` is over the limit, it fails before it multiplies anything out.
 pub fn expand<D: Dialect>(dialect: D, blocks: [Block<D>], limit: Size) -> List<Rule<D>>
     fails NoParent<D.Source> | TooLarge {
+  claim if succeeds {
+    total_size(result) <= limit and are_consistent(dialect, result)
+  }
+
+  claim if expanded_size(dialect, blocks) returns counted { succeeds == (counted <= limit) }
+
   outline = Outline.of(dialect, blocks)
   size = counting.size(outline)
   if size > limit { fail TooLarge { size, limit } }
@@ -115,6 +125,8 @@ pub fn expand<D: Dialect>(dialect: D, blocks: [Block<D>], limit: Size) -> List<R
 // conditions and selector, unless a rule between the two sets one of the properties that would
 // move.
 pub fn merge<D: Dialect>(dialect: D, take rules: List<Rule<D>>) -> List<Rule<D>> {
+  claim total_size(result) <= total_size(old rules)
+  claim if are_consistent(dialect, old rules) { are_consistent(dialect, result) }
   claim every property: D.Property {
     identical(cascade(dialect, result, property), cascade(dialect, old rules, property))
   }
@@ -130,6 +142,14 @@ pub fn expanded_size<D: Dialect>(dialect: D, blocks: [Block<D>]) -> Int fails No
 }
 
 // The claims above are written in terms of these definitions, which are never compiled.
+
+pub spec fn total_size<D: Dialect>(rules: [Rule<D>]) -> Int { rules.sum(rule => rule.size()) }
+
+pub spec fn Rule.size(self) -> Int { 1 + @conditions.size + @selector.size + @declarations.size }
+
+pub spec fn are_consistent<D: Dialect>(dialect: D, rules: [Rule<D>]) -> Bool {
+  every rule in rules { not dialect.is_contradictory(rule.conditions, rule.selector) }
+}
 
 // One declaration, and where it applies.
 pub spec data Contender<D: Dialect> {

@@ -1,39 +1,74 @@
 // Multiplies out alternatives. Each alternative is a list, of a selector's parts or of conditions.
 
 import ../unnest { Piece }
+import ./extents { Extent }
 
 // Returns each of the heads followed by each of the tails.
-pub fn product<T: Copy>(take heads: List<List<T>>, tails: [List<T>]) -> List<List<T>> {
+pub fn product<T: Copy + Owned>(take heads: List<List<T>>, tails: [List<T>]) -> List<List<T>> {
+  claim Extent.of(result) == Extent.of(old heads).product(Extent.of(tails))
+
   // Copying the heads here would make a selector with many parent references take quadratic time.
   if tails is [only] {
-    for edit head in heads { head.extend(only) }
+    extend_each(edit heads, only)
     return heads
   }
 
   var joined = List<List<T>>()
-  for head in heads {
-    for tail in tails { joined.push(head + tail) }
+  for row, head in heads {
+    invariant Extent.of(joined) == Extent.of(heads[..row]).product(Extent.of(tails))
+
+    spec before = Extent.of(joined)
+    for column, tail in tails {
+      invariant Extent.of(joined)
+        == before.union(Extent.single(head.size).product(Extent.of(tails[..column])))
+
+      joined.push(head + tail)
+    }
   }
 
   joined
 }
 
+fn extend_each<T: Copy + Owned>(edit heads: List<List<T>>, tail: [T]) {
+  claim Extent.of(heads) == Extent.of(old heads).product(Extent.single(tail.size))
+
+  for at in 0..heads.size {
+    invariant Extent.of(heads).items == Extent.of(old heads).items + at * tail.size
+
+    heads[at].extend(tail)
+  }
+}
+
 // Returns all the ways to replace the selectors' parent references. Each reference picks one of the
 // parents for itself.
-pub fn substitute<Part: Copy>(
+pub fn substitute<Part: Copy + Owned>(
   selectors: [List<Piece<Part>>],
   parents: [List<Part>],
 ) -> List<List<Part>> {
+  claim Extent.of(result) == extents.of_selectors(selectors, Extent.of(parents))
+
   var all = List<List<Part>>()
-  for selector in selectors { all.append(substitute_one(selector, parents)) }
+  for at, selector in selectors {
+    invariant Extent.of(all) == extents.of_selectors(selectors[..at], Extent.of(parents))
+
+    all.append(substitute_one(selector, parents))
+  }
+
   all
 }
 
-fn substitute_one<Part: Copy>(selector: [Piece<Part>], parents: [List<Part>]) -> List<List<Part>> {
+fn substitute_one<Part: Copy + Owned>(
+  selector: [Piece<Part>],
+  parents: [List<Part>],
+) -> List<List<Part>> {
+  claim Extent.of(result) == extents.of_selector(selector, Extent.of(parents))
+
   var heads: List<List<Part>> = [[]]
-  for piece in selector {
+  for at, piece in selector {
+    invariant Extent.of(heads) == extents.of_selector(selector[..at], Extent.of(parents))
+
     match piece {
-      :part(part) => for edit head in heads { head.push(part) }
+      :part(part) => extend_each(edit heads, [part])
       :parent => heads = product(heads, parents)
     }
   }

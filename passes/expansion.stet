@@ -1,16 +1,23 @@
 // Turns an outline into flat rules.
 
-import ../unnest { Dialect, Rule, Traced }
+import ../unnest { Dialect, Rule, Traced, are_consistent, total_size }
 import ./alternatives
+import ./extents { Extent, ScopeExtent }
 import ./outline { Header, Outline }
 
 // All that a block applies to, with its alternatives multiplied out.
 type Scope<D: Dialect> { conditions: List<List<D.Condition>>, selectors: List<List<D.Part>> }
 
 pub fn rules<D: Dialect>(dialect: D, outline: Outline<D>) -> List<Rule<D>> {
+  claim total_size(result) <= extents.size(outline)
+  claim are_consistent(dialect, result)
+
   scopes = scopes_of(outline.headers)
   var flat = List<Rule<D>>()
-  for run in outline.runs {
+  for at, run in outline.runs {
+    invariant total_size(flat) <= extents.size_of_runs(outline.headers, outline.runs[..at])
+    invariant are_consistent(dialect, flat)
+
     flat.append(scopes[run.header].rules(dialect, run.declarations))
   }
 
@@ -18,9 +25,15 @@ pub fn rules<D: Dialect>(dialect: D, outline: Outline<D>) -> List<Rule<D>> {
 }
 
 fn scopes_of<D: Dialect>(headers: [Header<D>]) -> List<Scope<D>> {
+  claim result.size == headers.size
+  claim every at, scope in result { scope.extent() == extents.of_scope(headers, at) }
+
   top = Scope<D> { conditions: [[]], selectors: [[]] }
   var scopes = List<Scope<D>>()
-  for header in headers {
+  for done, header in headers {
+    invariant scopes.size == done
+    invariant every at, scope in scopes { scope.extent() == extents.of_scope(headers, at) }
+
     outer = if header.parent is some(parent) { scopes[parent] } else { top }
     scopes.push(outer.enter(header))
   }
@@ -29,6 +42,8 @@ fn scopes_of<D: Dialect>(headers: [Header<D>]) -> List<Scope<D>> {
 }
 
 fn Scope.enter(self, header: Header<D>) -> Scope<D> {
+  claim result.extent() == @extent().enter(header)
+
   Scope {
     conditions: alternatives.product(@conditions, header.conditions),
     selectors: alternatives.substitute(header.selectors, @selectors),
@@ -37,10 +52,26 @@ fn Scope.enter(self, header: Header<D>) -> Scope<D> {
 
 // Returns a rule for each combination that isn't contradictory.
 fn Scope.rules(self, dialect: D, declarations: [Traced<D>]) -> List<Rule<D>> {
+  spec per_condition = Extent.of(@selectors).product(Extent.single(1 + declarations.size))
+
+  claim total_size(result) <= @extent().size_of_rules(declarations.size)
+  claim are_consistent(dialect, result)
+
   var flat = List<Rule<D>>()
-  for written in @conditions {
+  for row, written in @conditions {
+    invariant total_size(flat) <= Extent.of(@conditions[..row]).product(per_condition).items
+    invariant are_consistent(dialect, flat)
+
+    spec before = total_size(flat)
     conditions = Set.of(written).into_list()
-    for selector in @selectors {
+    prove conditions.size <= written.size
+    for column, selector in @selectors {
+      invariant total_size(flat)
+        <= before
+          + column * (1 + written.size + declarations.size)
+          + Extent.of(@selectors[..column]).items
+      invariant are_consistent(dialect, flat)
+
       if not dialect.is_contradictory(conditions, selector) {
         flat.push(Rule { conditions, selector, declarations })
       }
@@ -48,4 +79,8 @@ fn Scope.rules(self, dialect: D, declarations: [Traced<D>]) -> List<Rule<D>> {
   }
 
   flat
+}
+
+spec fn Scope.extent(self) -> ScopeExtent {
+  ScopeExtent { conditions: Extent.of(@conditions), selectors: Extent.of(@selectors) }
 }

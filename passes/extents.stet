@@ -1,5 +1,5 @@
 // The exact size of an expansion, in numbers that can't overflow. It's only here for proofs:
-// counting is proved to return it.
+// counting is proved to return it, and expansion to build no more than it.
 
 import ../unnest { Dialect, Piece }
 import ./outline { Header, Outline, Run }

@@ -2,7 +2,7 @@
 
 part proofs/merging
 
-import ../unnest { Dialect, Rule, cascade }
+import ../unnest { Dialect, Rule, are_consistent, cascade, total_size }
 
 // A rule's conditions and selector.
 type Target<D: Dialect> = (List<D.Condition>, List<D.Part>)
@@ -17,12 +17,16 @@ type Merger<D: Dialect> {
 }
 
 pub fn merge<D: Dialect>(dialect: D, take rules: List<Rule<D>>) -> List<Rule<D>> {
+  claim total_size(result) <= total_size(old rules)
+  claim if are_consistent(dialect, old rules) { are_consistent(dialect, result) }
   claim every property: D.Property {
     identical(cascade(dialect, result, property), cascade(dialect, old rules, property))
   }
 
   var merger = Merger<D> { rules: [], last_with_target: Map(), last_setter: Map() }
   for at, rule in take rules {
+    invariant total_size(merger.rules) <= total_size((old rules)[..at])
+    invariant if are_consistent(dialect, old rules) { are_consistent(dialect, merger.rules) }
     invariant merger.knows_targets()
     invariant every property: D.Property { merger.knows_setter(dialect, property) }
     invariant every property: D.Property {
@@ -41,6 +45,8 @@ pub fn merge<D: Dialect>(dialect: D, take rules: List<Rule<D>>) -> List<Rule<D>>
 fn Merger.add(edit self, dialect: D, take rule: Rule<D>) {
   proved require @knows_targets()
   proved require every property: D.Property { @knows_setter(dialect, property) }
+  claim total_size(@rules) <= total_size(old @rules) + (old rule).size()
+  claim if are_consistent(dialect, old @rules + [old rule]) { are_consistent(dialect, @rules) }
   claim @knows_targets()
   claim every property: D.Property { @knows_setter(dialect, property) }
   claim every property: D.Property {
