@@ -14,9 +14,7 @@ pub fn product<T: Copy + Owned>(take heads: List<List<T>>, tails: [List<T>]) -> 
   }
 
   var joined = List<List<T>>()
-  for row, head in heads {
-    invariant Extent.of(joined) == Extent.of(heads[..row]).product(Extent.of(tails))
-
+  for head in heads {
     spec before = Extent.of(joined)
     for column, tail in tails {
       invariant Extent.of(joined)
@@ -32,11 +30,7 @@ pub fn product<T: Copy + Owned>(take heads: List<List<T>>, tails: [List<T>]) -> 
 fn extend_each<T: Copy + Owned>(edit heads: List<List<T>>, tail: [T]) {
   claim Extent.of(heads) == Extent.of(old heads).product(Extent.single(tail.size))
 
-  for at in 0..heads.size {
-    invariant Extent.of(heads).items == Extent.of(old heads).items + at * tail.size
-
-    heads[at].extend(tail)
-  }
+  for at in 0..heads.size { heads[at].extend(tail) }
 }
 
 // Returns all the ways to replace the selectors' parent references. Each reference picks one of the

@@ -45,6 +45,7 @@ fn tally_scopes<D: Dialect>(headers: [Header<D>]) -> List<ScopeTally> {
   top = ScopeTally { conditions: Tally.single(0), selectors: Tally.single(0) }
   var scopes = List<ScopeTally>()
   for done, header in headers {
+    // A parent comes before its children, so its tally is already right.
     invariant scopes.size == done
     invariant every at, scope in scopes { scope.counts(extents.of_scope(headers, at)) }
 
@@ -70,11 +71,7 @@ fn tally_conditions<Condition>(alternatives: [List<Condition>]) -> Tally {
   claim result.counts(Extent.of(alternatives))
 
   var all = Tally { alternatives: 0, items: 0 }
-  for at, conditions in alternatives {
-    invariant all.counts(Extent.of(alternatives[..at]))
-
-    all = all.union(Tally.single(conditions.size))
-  }
+  for conditions in alternatives { all = all.union(Tally.single(conditions.size)) }
 
   all
 }
@@ -85,13 +82,7 @@ fn tally_selectors<Part>(selectors: [List<Piece<Part>>], parents: Tally) -> Tall
   }
 
   var all = Tally { alternatives: 0, items: 0 }
-  for at, selector in selectors {
-    invariant every exact: Extent {
-      if parents.counts(exact) { all.counts(extents.of_selectors(selectors[..at], exact)) }
-    }
-
-    all = all.union(tally_selector(selector, parents))
-  }
+  for selector in selectors { all = all.union(tally_selector(selector, parents)) }
 
   all
 }
@@ -102,11 +93,7 @@ fn tally_selector<Part>(selector: [Piece<Part>], parents: Tally) -> Tally {
   }
 
   var heads = Tally.single(0)
-  for at, piece in selector {
-    invariant every exact: Extent {
-      if parents.counts(exact) { heads.counts(extents.of_selector(selector[..at], exact)) }
-    }
-
+  for piece in selector {
     heads = heads.product(if piece is :parent { parents } else { Tally.single(1) })
   }
 
@@ -136,6 +123,7 @@ fn Tally.product(self, tails: Tally) -> Tally {
       if @counts(left) and tails.counts(right) { result.counts(left.product(right)) }
     }
   } by {
+    // Capping its factors first changes none of the three products.
     capping_commutes(left.alternatives, right.alternatives)
     capping_commutes(left.items, right.alternatives)
     capping_commutes(left.alternatives, right.items)

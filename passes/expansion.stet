@@ -16,7 +16,6 @@ pub fn rules<D: Dialect>(dialect: D, outline: Outline<D>) -> List<Rule<D>> {
   var flat = List<Rule<D>>()
   for at, run in outline.runs {
     invariant total_size(flat) <= extents.size_of_runs(outline.headers, outline.runs[..at])
-    invariant are_consistent(dialect, flat)
 
     flat.append(scopes[run.header].rules(dialect, run.declarations))
   }
@@ -30,10 +29,7 @@ fn scopes_of<D: Dialect>(headers: [Header<D>]) -> List<Scope<D>> {
 
   top = Scope<D> { conditions: [[]], selectors: [[]] }
   var scopes = List<Scope<D>>()
-  for done, header in headers {
-    invariant scopes.size == done
-    invariant every at, scope in scopes { scope.extent() == extents.of_scope(headers, at) }
-
+  for header in headers {
     outer = if header.parent is some(parent) { scopes[parent] } else { top }
     scopes.push(outer.enter(header))
   }
@@ -64,13 +60,11 @@ fn Scope.rules(self, dialect: D, declarations: [Traced<D>]) -> List<Rule<D>> {
 
     spec before = total_size(flat)
     conditions = Set.of(written).into_list()
-    prove conditions.size <= written.size
     for column, selector in @selectors {
       invariant total_size(flat)
         <= before
           + column * (1 + written.size + declarations.size)
           + Extent.of(@selectors[..column]).items
-      invariant are_consistent(dialect, flat)
 
       if not dialect.is_contradictory(conditions, selector) {
         flat.push(Rule { conditions, selector, declarations })

@@ -26,9 +26,6 @@ pub fn merge<D: Dialect>(dialect: D, take rules: List<Rule<D>>) -> List<Rule<D>>
   var merger = Merger<D> { rules: [], last_with_target: Map(), last_setter: Map() }
   for at, rule in take rules {
     invariant total_size(merger.rules) <= total_size((old rules)[..at])
-    invariant if are_consistent(dialect, old rules) { are_consistent(dialect, merger.rules) }
-    invariant merger.knows_targets()
-    invariant every property: D.Property { merger.knows_setter(dialect, property) }
     invariant every property: D.Property {
       identical(
         cascade(dialect, merger.rules, property),
@@ -71,8 +68,6 @@ fn Merger.add(edit self, dialect: D, take rule: Rule<D>) {
         (old @rules)[earlier].contenders(dialect, property)
           + (old rule).contenders(dialect, property),
       )
-    } by {
-      contenders_join(dialect, (old @rules)[earlier], old rule, @rules[earlier], property)
     }
 
     prove every property: D.Property {

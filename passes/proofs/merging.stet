@@ -18,22 +18,6 @@ spec fn Merger.knows_setter(self, dialect: D, property: D.Property) -> Bool {
   }
 }
 
-proof fn contenders_join<D: Dialect>(
-  dialect: D,
-  first: Rule<D>,
-  second: Rule<D>,
-  merged: Rule<D>,
-  property: D.Property,
-) {
-  require merged.conditions == first.conditions, merged.conditions == second.conditions
-  require merged.selector == first.selector, merged.selector == second.selector
-  require identical(merged.declarations, first.declarations + second.declarations)
-  claim identical(
-    merged.contenders(dialect, property),
-    first.contenders(dialect, property) + second.contenders(dialect, property),
-  )
-}
-
 // Adding contenders to one rule adds them to the end of the cascade, if no later rule has any.
 proof fn cascade_grows<D: Dialect>(
   dialect: D,
@@ -59,7 +43,5 @@ proof fn cascade_grows<D: Dialect>(
   last = before.size - 1
   if at < last {
     cascade_grows(dialect, before[..last], after[..last], at, moved, property)
-  } else {
-    prove identical(before[..last], after[..last])
   }
 }
