@@ -96,6 +96,7 @@ pub fn flatten<D: Dialect>(dialect: D, blocks: [Block<D>], limit: Size) -> List<
     total_size(result) <= limit and are_consistent(dialect, result)
   }
 
+  claim if expanded_size(dialect, blocks) returns counted { succeeds == (counted <= limit) }
   claim if expand(dialect, blocks, limit) returns unmerged {
     succeeds and every property: D.Property {
       identical(cascade(dialect, result, property), cascade(dialect, unmerged, property))
