@@ -13,7 +13,9 @@ Numbers is Dialect {
   Source = Int
 
   fn properties(self, declaration: Int) -> List<Int> { [declaration] }
-  fn is_contradictory(self, _conditions: [Int], _selector: [Int]) -> Bool { false }
+  fn is_contradictory(self, conditions: [Int], _selector: [Int]) -> Bool {
+    conditions is [outer, inner] and outer != inner
+  }
 }
 
 fn block(take selectors: List<List<Piece<Int>>>, take item: Item<Numbers>) -> Block<Numbers> {
@@ -62,12 +64,19 @@ fn lifts_a_million_conditions() -> Bool {
   rules is [rule] and rule.conditions.size == 500_000
 }
 
+fn drops_most_of_a_million_rules() -> Bool {
+  conditions: List<List<Int>> = List.filled_by(1000, n => [n])
+  inner = Block<Numbers> { source: 1, conditions, items: [:declaration(0)] }
+  timed("contradictions", [Block { source: 0, conditions, items: [:block(inner)] }]).size == 1000
+}
+
 fn main() -> u8 {
   is_right = multiplies_to_a_million_rules()
     and merges_distant_rules()
     and nests_deeply()
     and replaces_a_million_references()
     and lifts_a_million_conditions()
+    and drops_most_of_a_million_rules()
 
   if is_right { return 0 }
   Log.line("the last input gave the wrong rules")
