@@ -15,6 +15,11 @@ test "alternative conditions multiply with each other and with selectors" {
     == `a @ p { x: 1; } b @ p { x: 1; } a @ q { x: 1; } b @ q { x: 1; }`
 }
 
+test "an empty alternative always holds, and adds no condition" {
+  expect expanded(`a @ , p { x: 1; }`) == `a { x: 1; } a @ p { x: 1; }`
+  expect expanded(`@ q { a @ p, { x: 1; } }`) == `a @ q p { x: 1; } a @ q { x: 1; }`
+}
+
 test "a repeated condition is given once" {
   expect expanded(`@ p q { a @ r p { x: 1; } }`) == `a @ p q r { x: 1; }`
 }

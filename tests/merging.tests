@@ -45,6 +45,22 @@ test "a declaration that has moved is in the way only at its new place" {
     == `a { x: 1; z: 3; } b { y: 2; z: 4; }`
 }
 
+test "a rule that sets no property is kept" {
+  expect is_left_alone(`a { note; }`)
+  expect is_left_alone(`a { x: 1; } b { note; } c { x: 2; }`)
+}
+
+test "a declaration that sets no property passes anything, and is in nothing's way" {
+  expect flattened(`a { x: 1; } b { x: 2; note; } a { note; }`)
+    == `a { x: 1; note; } b { x: 2; note; }`
+  expect flattened(`a { one; } b { two; } a { x: 1; three; }`)
+    == `a { one; x: 1; three; } b { two; }`
+}
+
+test "a declaration that sets no property stays with a rule that's held back" {
+  expect is_left_alone(`a { x: 1; } b { x: 2; } a { note; x: 3; }`)
+}
+
 test "a merged rule is traced to each of its blocks" {
   blocks = parse(`a { x: 1; b { y: 2; } z: 3; } a { w: 4; }`)
   rules = unnest.flatten(Css {}, blocks, roomy_limit)

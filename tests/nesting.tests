@@ -10,6 +10,12 @@ test "a nested selector follows its parent, after the joiner" {
   expect expanded(`a { b { c { x: 1; } } }`) == `a b c { x: 1; }`
 }
 
+test "a joiner can have several parts, or none" {
+  blocks = parse(`a { b { x: 1; } }`)
+  expect show(unnest.expand(Css { combinator: "->" }, blocks, roomy_limit)) == `a->b { x: 1; }`
+  expect show(unnest.expand(Css { combinator: "" }, blocks, roomy_limit)) == `ab { x: 1; }`
+}
+
 test "a parent reference is replaced wherever it stands" {
   expect expanded(`a { &:hover { x: 1; } }`) == `a:hover { x: 1; }`
   expect expanded(`a { b { c > & { x: 1; } } }`) == `c > a b { x: 1; }`
@@ -36,6 +42,10 @@ test "outside every selector, a rule's selector is empty and nothing is joined t
 test "an empty selector, such as a root path, can be a parent" {
   root = Block<Css> { source: 0, selectors: [[]], items: [:block(parse(`&/a { x: 1; }`)[0])] }
   expect show(unnest.expand(Css {}, [root], roomy_limit)) == `/a { x: 1; }`
+}
+
+test "an empty nested selector follows its parent, after the joiner" {
+  expect expanded(`a { b, { x: 1; } }`) == `a b { x: 1; } a  { x: 1; }`
 }
 
 test "declarations after a nested block come after its rules" {

@@ -4,7 +4,7 @@ import unnest { Block, Dialect, Item, Piece, Rule }
 
 pub const roomy_limit = 1_000_000
 
-pub data Css {}
+pub data Css { combinator: Text = " " }
 
 pub Css is Dialect {
   Part = Char
@@ -13,12 +13,14 @@ pub Css is Dialect {
   Property = Text
   Source = Int  // Blocks are numbered from 1, in the order that they open.
 
+  // A declaration with no colon is a comment, which sets nothing.
   fn properties(self, declaration: Text) -> List<Text> {
-    (name, _) = declaration.cut(':')
+    (name, value) = declaration.cut(':')
+    if value is none { return [] }
     if name == "margin" { ["margin-top", "margin-left"] } else { [name] }
   }
 
-  fn joiner(self) -> List<Char> { [' '] }
+  fn joiner(self) -> List<Char> { @combinator.char_list() }
 
   // `!c` is the opposite of `c`, `c|d` needs one of the two, and nothing matches two ids.
   fn is_contradictory(self, conditions: [Text], selector: [Char]) -> Bool {
