@@ -82,6 +82,19 @@ pub fn size<D: Dialect>(dialect: D, blocks: [Block<D>]) -> Int {
   })
 }
 
+// The source of the first block that refers to a parent, and has no selector around it.
+pub fn first_orphan<D: Dialect>(blocks: [Block<D>]) -> D.Source? {
+  for block in blocks {
+    if block.selectors.any(pieces => pieces.has(:parent)) { return block.source }
+    if not block.selectors.is_empty() { continue }
+    for item in block.items {
+      if item is :block(inner) and first_orphan([inner]) is some(source) { return source }
+    }
+  }
+
+  none
+}
+
 fn properties_of<D: Dialect>(dialect: D, rule: Rule<D>) -> Set<D.Property> {
   Set.of(rule.declarations.flat_map(traced => dialect.properties(traced.declaration)))
 }
