@@ -103,6 +103,12 @@ pub fn flatten<D: Dialect>(dialect: D, blocks: [Block<D>], limit: Size) -> List<
     }
   }
 
+  claim if expand(dialect, blocks, limit) returns unmerged {
+    succeeds and every target: Target<D> {
+      identical(declarations_for(result, target), declarations_for(unmerged, target))
+    }
+  }
+
   merge(dialect, expand(dialect, blocks, limit))
 }
 
@@ -130,6 +136,10 @@ pub fn merge<D: Dialect>(dialect: D, take rules: List<Rule<D>>) -> List<Rule<D>>
   claim if are_consistent(dialect, old rules) { are_consistent(dialect, result) }
   claim every property: D.Property {
     identical(cascade(dialect, result, property), cascade(dialect, old rules, property))
+  }
+
+  claim every target: Target<D> {
+    identical(declarations_for(result, target), declarations_for(old rules, target))
   }
 
   merging.merge(dialect, rules)
@@ -173,4 +183,17 @@ pub spec fn Rule.contenders(self, dialect: D, property: D.Property) -> [Contende
   @declarations
     .filter(traced => dialect.properties(traced.declaration).has(property))
     .map(traced => Contender { conditions: @conditions, selector: @selector, traced })
+}
+
+// A rule's conditions and selector.
+pub type Target<D: Dialect> = (List<D.Condition>, List<D.Part>)
+
+pub spec fn Rule.has_target(self, target: Target<D>) -> Bool {
+  @conditions == target.0 and @selector == target.1
+}
+
+// Every declaration that has this target, in order. Unlike a cascade, it includes those that set no
+// property, such as comments.
+pub spec fn declarations_for<D: Dialect>(rules: [Rule<D>], target: Target<D>) -> [Traced<D>] {
+  rules.flat_map(rule => if rule.has_target(target) { rule.declarations } else { [] })
 }

@@ -2,10 +2,7 @@
 
 part proofs/merging
 
-import ../unnest { Dialect, Rule, are_consistent, cascade, total_size }
-
-// A rule's conditions and selector.
-type Target<D: Dialect> = (List<D.Condition>, List<D.Part>)
+import ../unnest { Dialect, Rule, Target, are_consistent, cascade, declarations_for, total_size }
 
 type Merger<D: Dialect> {
   rules: List<Rule<D>>,
@@ -23,6 +20,10 @@ pub fn merge<D: Dialect>(dialect: D, take rules: List<Rule<D>>) -> List<Rule<D>>
     identical(cascade(dialect, result, property), cascade(dialect, old rules, property))
   }
 
+  claim every target: Target<D> {
+    identical(declarations_for(result, target), declarations_for(old rules, target))
+  }
+
   var merger = Merger<D> { rules: [], last_with_target: Map(), last_setter: Map() }
   for at, rule in take rules {
     invariant total_size(merger.rules) <= total_size((old rules)[..at])
@@ -31,6 +32,10 @@ pub fn merge<D: Dialect>(dialect: D, take rules: List<Rule<D>>) -> List<Rule<D>>
         cascade(dialect, merger.rules, property),
         cascade(dialect, (old rules)[..at], property),
       )
+    }
+
+    invariant every target: Target<D> {
+      identical(declarations_for(merger.rules, target), declarations_for((old rules)[..at], target))
     }
 
     merger.add(dialect, rule)
@@ -51,6 +56,10 @@ fn Merger.add(edit self, dialect: D, take rule: Rule<D>) {
       cascade(dialect, @rules, property),
       cascade(dialect, old @rules, property) + (old rule).contenders(dialect, property),
     )
+  }
+
+  claim every target: Target<D> {
+    identical(declarations_for(@rules, target), declarations_for(old @rules + [old rule], target))
   }
 
   target = (rule.conditions, rule.selector)
@@ -77,6 +86,12 @@ fn Merger.add(edit self, dialect: D, take rule: Rule<D>) {
       )
     } by {
       cascade_grows(dialect, old @rules, @rules, earlier, old rule, property)
+    }
+
+    prove every other: Target<D> {
+      identical(declarations_for(@rules, other), declarations_for(old @rules + [old rule], other))
+    } by {
+      declarations_grow(old @rules, @rules, earlier, old rule, other)
     }
   } else {
     @last_with_target.put(target, @rules.size)

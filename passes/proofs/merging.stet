@@ -1,12 +1,13 @@
-// Why a merge leaves each property's cascade as it was.
+// Why a merge leaves each property's cascade, and each target's declarations, as they were.
 
 part of merging
 
-// Each target leads to a rule that has it.
+// Each target leads to the last rule that has it.
 spec fn Merger.knows_targets(self) -> Bool {
-  every target, at in @last_with_target {
-    at < @rules.size and @rules[at].conditions == target.0 and @rules[at].selector == target.1
-  }
+  (every target, at in @last_with_target { at < @rules.size and @rules[at].has_target(target) })
+    and every at, rule in @rules {
+      @last_with_target.get((rule.conditions, rule.selector)) is some(last) and at <= last
+    }
 }
 
 // No rule sets this property after the one that's recorded as the last to.
@@ -43,5 +44,30 @@ proof fn cascade_grows<D: Dialect>(
   last = before.size - 1
   if at < last {
     cascade_grows(dialect, before[..last], after[..last], at, moved, property)
+  }
+}
+
+// Adding declarations to the last rule with their target is like adding a rule for them at the end.
+proof fn declarations_grow<D: Dialect>(
+  before: [Rule<D>],
+  after: [Rule<D>],
+  at: Int,
+  moved: Rule<D>,
+  target: Target<D>,
+) {
+  require 0 <= at < before.size, after.size == before.size
+  require identical(after, before.with_item_at(at, after[at]))
+  require identical(after[at].declarations, before[at].declarations + moved.declarations)
+  require before[at].has_target(target) == moved.has_target(target)
+  require after[at].has_target(target) == moved.has_target(target)
+  require if moved.has_target(target) {
+    every later in at + 1..before.size { not before[later].has_target(target) }
+  }
+
+  claim identical(declarations_for(after, target), declarations_for(before + [moved], target))
+
+  last = before.size - 1
+  if at < last {
+    declarations_grow(before[..last], after[..last], at, moved, target)
   }
 }
