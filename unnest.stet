@@ -65,6 +65,12 @@ pub data Traced<D: Dialect> { declaration: D.Declaration, source: D.Source }
 
 // The blocks that this rule came from, each given once. Only a merged rule can have several.
 pub fn Rule.sources(self) -> List<D.Source> {
+  claim every source: D.Source {
+    result.has(source) == any traced in @declarations { traced.source == source }
+  }
+
+  claim result.all_distinct(source => source)
+
   Set.of(@declarations.map(traced => traced.source)).into_list()
 }
 
@@ -93,7 +99,9 @@ TooLarge is Shown {
 pub fn flatten<D: Dialect>(dialect: D, blocks: [Block<D>], limit: Size) -> List<Rule<D>>
     fails NoParent<D.Source> | TooLarge {
   claim if succeeds {
-    total_size(result) <= limit and are_consistent(dialect, result)
+    total_size(result) <= limit
+      and are_consistent(dialect, result)
+      and is_fully_merged(dialect, result)
   }
 
   claim if expanded_size(dialect, blocks) returns counted { succeeds == (counted <= limit) }
@@ -134,6 +142,7 @@ pub fn expand<D: Dialect>(dialect: D, blocks: [Block<D>], limit: Size) -> List<R
 pub fn merge<D: Dialect>(dialect: D, take rules: List<Rule<D>>) -> List<Rule<D>> {
   claim total_size(result) <= total_size(old rules)
   claim if are_consistent(dialect, old rules) { are_consistent(dialect, result) }
+  claim is_fully_merged(dialect, result)
   claim every property: D.Property {
     identical(cascade(dialect, result, property), cascade(dialect, old rules, property))
   }
@@ -196,4 +205,23 @@ pub spec fn Rule.has_target(self, target: Target<D>) -> Bool {
 // property, such as comments.
 pub spec fn declarations_for<D: Dialect>(rules: [Rule<D>], target: Target<D>) -> [Traced<D>] {
   rules.flat_map(rule => if rule.has_target(target) { rule.declarations } else { [] })
+}
+
+// Two rules with the same target are only apart if a rule between them is in the way.
+pub spec fn is_fully_merged<D: Dialect>(dialect: D, rules: [Rule<D>]) -> Bool {
+  every later, rule in rules {
+    every earlier in 0..later {
+      if rules[earlier].has_target((rule.conditions, rule.selector)) {
+        any between in earlier + 1..later { rules[between].competes_with(dialect, rule) }
+      }
+    }
+  }
+}
+
+pub spec fn Rule.competes_with(self, dialect: D, other: Rule<D>) -> Bool {
+  any property: D.Property { @sets(dialect, property) and other.sets(dialect, property) }
+}
+
+pub spec fn Rule.sets(self, dialect: D, property: D.Property) -> Bool {
+  @contenders(dialect, property).size > 0
 }

@@ -2,7 +2,9 @@
 
 part proofs/merging
 
-import ../unnest { Dialect, Rule, Target, are_consistent, cascade, declarations_for, total_size }
+import ../unnest {
+  Dialect, Rule, Target, are_consistent, cascade, declarations_for, is_fully_merged, total_size,
+}
 
 type Merger<D: Dialect> {
   rules: List<Rule<D>>,
@@ -16,6 +18,7 @@ type Merger<D: Dialect> {
 pub fn merge<D: Dialect>(dialect: D, take rules: List<Rule<D>>) -> List<Rule<D>> {
   claim total_size(result) <= total_size(old rules)
   claim if are_consistent(dialect, old rules) { are_consistent(dialect, result) }
+  claim is_fully_merged(dialect, result)
   claim every property: D.Property {
     identical(cascade(dialect, result, property), cascade(dialect, old rules, property))
   }
@@ -27,6 +30,7 @@ pub fn merge<D: Dialect>(dialect: D, take rules: List<Rule<D>>) -> List<Rule<D>>
   var merger = Merger<D> { rules: [], last_with_target: Map(), last_setter: Map() }
   for at, rule in take rules {
     invariant total_size(merger.rules) <= total_size((old rules)[..at])
+    invariant is_fully_merged(dialect, merger.rules)
     invariant every property: D.Property {
       identical(
         cascade(dialect, merger.rules, property),
@@ -49,6 +53,7 @@ fn Merger.add(edit self, dialect: D, take rule: Rule<D>) {
   proved require every property: D.Property { @knows_setter(dialect, property) }
   claim total_size(@rules) <= total_size(old @rules) + (old rule).size()
   claim if are_consistent(dialect, old @rules + [old rule]) { are_consistent(dialect, @rules) }
+  claim if is_fully_merged(dialect, old @rules) { is_fully_merged(dialect, @rules) }
   claim @knows_targets()
   claim every property: D.Property { @knows_setter(dialect, property) }
   claim every property: D.Property {
@@ -64,9 +69,7 @@ fn Merger.add(edit self, dialect: D, take rule: Rule<D>) {
 
   target = (rule.conditions, rule.selector)
   properties = rule.declarations.flat_map(traced => dialect.properties(traced.declaration))
-  prove every property: D.Property {
-    properties.has(property) == (rule.contenders(dialect, property).size > 0)
-  }
+  prove every property: D.Property { properties.has(property) == rule.sets(dialect, property) }
 
   if @last_with_target.get(target) is some(earlier) and not @is_any_set_after(earlier, properties) {
     @rules[earlier].declarations.append(take rule.declarations)

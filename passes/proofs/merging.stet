@@ -10,13 +10,13 @@ spec fn Merger.knows_targets(self) -> Bool {
     }
 }
 
-// No rule sets this property after the one that's recorded as the last to.
+// The rule that's recorded as the last to set this property does set it, and no later one does.
 spec fn Merger.knows_setter(self, dialect: D, property: D.Property) -> Bool {
-  every at, rule in @rules {
-    if rule.contenders(dialect, property).size > 0 {
-      @last_setter.get(property) is some(last) and at <= last
-    }
-  }
+  last = @last_setter.get(property)
+    else return every rule in @rules { not rule.sets(dialect, property) }
+  last < @rules.size
+    and @rules[last].sets(dialect, property)
+    and every later in last + 1..@rules.size { not @rules[later].sets(dialect, property) }
 }
 
 // Adding contenders to one rule adds them to the end of the cascade, if no later rule has any.
