@@ -25,16 +25,6 @@ pub fn size<D: Dialect>(outline: Outline<D>) -> Int {
     total = plus(total, scopes[run.header].size_of_rules(run.declarations.size))
   }
 
-  // A block with no declarations makes no rules, but it's still multiplied out.
-  for at, header in outline.headers {
-    invariant total == capped(
-      extents.size_of_runs(outline.headers, outline.runs)
-        + extents.size_of_bare_blocks(outline.headers, at)
-    )
-
-    if not header.has_declarations { total = plus(total, scopes[at].size_of_rules(0)) }
-  }
-
   total
 }
 

@@ -17,6 +17,7 @@ pub fn rules<D: Dialect>(dialect: D, outline: Outline<D>) -> List<Rule<D>> {
   for at, run in outline.runs {
     invariant total_size(flat) <= extents.size_of_runs(outline.headers, outline.runs[..at])
 
+    if run.declarations.is_empty() { continue }
     flat.append(scopes[run.header].rules(dialect, run.declarations))
   }
 

@@ -76,18 +76,6 @@ pub spec fn size_of_runs<D: Dialect>(headers: [Header<D>], runs: [Run<D>]) -> In
   runs.sum(run => of_scope(headers, run.header).size_of_rules(run.declarations.size))
 }
 
-// Of the first `count` blocks, those with no declarations.
-pub spec fn size_of_bare_blocks<D: Dialect>(headers: [Header<D>], count: Int) -> Int {
-  require 0 <= count <= headers.size
-  claim result >= 0
-
-  if count == 0 { return 0 }
-  at = count - 1
-  own = if headers[at].has_declarations { 0 } else { of_scope(headers, at).size_of_rules(0) }
-  size_of_bare_blocks(headers, at) + own
-}
-
 pub spec fn size<D: Dialect>(outline: Outline<D>) -> Int {
   size_of_runs(outline.headers, outline.runs)
-    + size_of_bare_blocks(outline.headers, outline.headers.size)
 }

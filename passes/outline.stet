@@ -17,10 +17,10 @@ pub data Header<D: Dialect> {
   parent: Size?,
   selectors: List<List<Piece<D.Part>>>,
   conditions: List<List<D.Condition>>,
-  has_declarations: Bool,
 }
 
-// Declarations that follow each other in one block, with no nested block between them.
+// Declarations that follow each other in one block, with no nested block between them. A block
+// with no declarations has one empty run, since it's still multiplied out and has to be counted.
 pub data Run<D: Dialect> { header: Size, declarations: List<Traced<D>> }
 
 // A block that has been opened, and the items that it has left.
@@ -71,11 +71,13 @@ fn Outline.open(
     parent,
     selectors: explicit_selectors(block, is_in_selector, joiner),
     conditions: if block.conditions.is_empty() { [[]] } else { block.conditions },
-    has_declarations: block.items.any(item => item is :declaration(_)),
   })
 
+  header = @headers.size - 1
+  if block.items.all(item => item is :block(_)) { @runs.push(Run { header, declarations: [] }) }
+
   OpenBlock {
-    header: @headers.size - 1,
+    header,
     source: block.source,
     has_selector: is_in_selector or not block.selectors.is_empty(),
     rest: block.items,
