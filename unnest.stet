@@ -3,6 +3,9 @@
 
 pub module
 
+must only panic explicitly
+must terminate
+
 import ./passes/counting
 import ./passes/expansion
 import ./passes/merging

@@ -17,7 +17,7 @@ type ScopeTally { conditions: Tally, selectors: Tally }
 pub fn size<D: Dialect>(outline: Outline<D>) -> Int {
   claim result == capped(extents.size(outline))
 
-  scopes = tally_scopes(outline.headers)
+  scopes = tally_scopes(outline)
   var total: Count = 0
   for at, run in outline.runs {
     invariant total == capped(extents.size_of_runs(outline.headers, outline.runs[..at]))
@@ -28,16 +28,16 @@ pub fn size<D: Dialect>(outline: Outline<D>) -> Int {
   total
 }
 
-fn tally_scopes<D: Dialect>(headers: [Header<D>]) -> List<ScopeTally> {
-  claim result.size == headers.size
-  claim every at, scope in result { scope.counts(extents.of_scope(headers, at)) }
+fn tally_scopes<D: Dialect>(outline: Outline<D>) -> List<ScopeTally> {
+  claim result.size == outline.headers.size
+  claim every at, scope in result { scope.counts(extents.of_scope(outline.headers, at)) }
 
   top = ScopeTally { conditions: Tally.single(0), selectors: Tally.single(0) }
   var scopes = List<ScopeTally>()
-  for done, header in headers {
+  for done, header in outline.headers {
     // A parent comes before its children, so its tally is already right.
     invariant scopes.size == done
-    invariant every at, scope in scopes { scope.counts(extents.of_scope(headers, at)) }
+    invariant every at, scope in scopes { scope.counts(extents.of_scope(outline.headers, at)) }
 
     outer = if header.parent is some(parent) { scopes[parent] } else { top }
     scopes.push(outer.enter(header))

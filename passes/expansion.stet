@@ -12,7 +12,7 @@ pub fn rules<D: Dialect>(dialect: D, outline: Outline<D>) -> List<Rule<D>> {
   claim total_size(result) <= extents.size(outline)
   claim are_consistent(dialect, result)
 
-  scopes = scopes_of(outline.headers)
+  scopes = scopes_of(outline)
   var flat = List<Rule<D>>()
   for at, run in outline.runs {
     invariant total_size(flat) <= extents.size_of_runs(outline.headers, outline.runs[..at])
@@ -24,13 +24,13 @@ pub fn rules<D: Dialect>(dialect: D, outline: Outline<D>) -> List<Rule<D>> {
   flat
 }
 
-fn scopes_of<D: Dialect>(headers: [Header<D>]) -> List<Scope<D>> {
-  claim result.size == headers.size
-  claim every at, scope in result { scope.extent() == extents.of_scope(headers, at) }
+fn scopes_of<D: Dialect>(outline: Outline<D>) -> List<Scope<D>> {
+  claim result.size == outline.headers.size
+  claim every at, scope in result { scope.extent() == extents.of_scope(outline.headers, at) }
 
   top = Scope<D> { conditions: [[]], selectors: [[]] }
   var scopes = List<Scope<D>>()
-  for header in headers {
+  for header in outline.headers {
     outer = if header.parent is some(parent) { scopes[parent] } else { top }
     scopes.push(outer.enter(header))
   }

@@ -9,6 +9,10 @@ pub type Outline<D: Dialect> {
   // Every declaration, in the order that they were written.
   pub readonly runs: List<Run<D>>,
 }
+  claim every at, header in @headers {
+    if header.parent is some(parent) { parent < at }
+  }
+  claim every run in @runs { run.header < @headers.size }
 
 // What a block applies to, with nothing left implicit: it has at least one selector and one list of
 // conditions, and each selector says where its parent goes.
@@ -42,6 +46,14 @@ pub fn Outline.of(dialect: D, blocks: [Block<D>]) -> Outline<D> {
 fn Outline.add_tree(edit self, root: Block<D>, joiner: [D.Part]) {
   var stack: List<OpenBlock<D>> = [@open(root, none, false, joiner)]
   while stack.pop() is some(current) {
+    invariant every open in stack { open.header < @headers.size }
+
+    // Each pass adds a header or a run, or else closes a block, and the tree only has so many to
+    // add. The measure leaves that bound out so that `stet add` can check it, without the claims.
+    invariant @headers.size + @runs.size + stack.sum(open => most_entries(open.rest))
+      <= old @headers.size + old @runs.size + 2 + most_entries(root.items)
+    decreases (Int.max_value() - @headers.size, Int.max_value() - @runs.size, stack.size)
+
     first = current.rest.first() else continue
     match first {
       :block(block) => {
@@ -66,6 +78,8 @@ fn Outline.open(
   joiner: [D.Part],
 ) -> OpenBlock<D> {
   from block
+  proved require if parent is some(outer) { outer < @headers.size }
+  claim if succeeds { @headers.size == old @headers.size + 1 }
 
   @headers.push(Header {
     parent,
@@ -113,6 +127,9 @@ fn with_parent<Part: Equal + Copy>(selector: [Piece<Part>], joiner: [Part]) -> L
 }
 
 fn leading_declarations<D: Dialect>(items: [Item<D>], source: D.Source) -> List<Traced<D>> {
+  claim result.size <= items.size
+  claim if items.first() is some(:declaration(_)) { result.size > 0 }
+
   var declarations = List<Traced<D>>()
   for item in items {
     :declaration(declaration) = item else break
@@ -120,4 +137,11 @@ fn leading_declarations<D: Dialect>(items: [Item<D>], source: D.Source) -> List<
   }
 
   declarations
+}
+
+// The most headers and runs that these items can add.
+spec fn most_entries<D: Dialect>(items: [Item<D>]) -> Int {
+  claim result >= items.size
+
+  items.sum(item => if item is :block(block) { 2 + most_entries(block.items) } else { 1 })
 }
