@@ -1,23 +1,40 @@
 // Turns an outline into flat rules.
 
+part proofs/expansion
+
+import ../meaning { Combination, Section, as_combinations, combinations, kept }
 import ../unnest { Dialect, Rule, Traced, are_consistent, total_size }
 import ./alternatives
 import ./extents { Extent, ScopeExtent }
-import ./outline { Header, Outline }
+import ./outline { Header, Outline, scope_of }
 
 // All that a block applies to, with its alternatives multiplied out.
 type Scope<D: Dialect> { conditions: List<List<D.Condition>>, selectors: List<List<D.Part>> }
 
 pub fn rules<D: Dialect>(dialect: D, outline: Outline<D>) -> List<Rule<D>> {
+  claim identical(as_combinations(result), kept(dialect, combinations(outline.sections())))
   claim total_size(result) <= extents.size(outline)
   claim are_consistent(dialect, result)
 
   scopes = scopes_of(outline)
   var flat = List<Rule<D>>()
   for at, run in outline.runs {
+    invariant identical(
+      as_combinations(flat),
+      kept(dialect, combinations(outline.sections()[..at])),
+    )
     invariant total_size(flat) <= extents.size_of_runs(outline.headers, outline.runs[..at])
 
-    if run.declarations.is_empty() { continue }
+    proof kept_join(
+      dialect,
+      combinations(outline.sections()[..at]),
+      outline.sections()[at].combinations(),
+    )
+    if run.declarations.is_empty() {
+      proof nothing_is_kept(dialect, outline.sections()[at])
+      continue
+    }
+
     flat.append(scopes[run.header].rules(dialect, run.declarations))
   }
 
@@ -26,6 +43,7 @@ pub fn rules<D: Dialect>(dialect: D, outline: Outline<D>) -> List<Rule<D>> {
 
 fn scopes_of<D: Dialect>(outline: Outline<D>) -> List<Scope<D>> {
   claim result.size == outline.headers.size
+  claim every at, scope in result { identical(scope.meaning(), scope_of(outline.headers, at)) }
   claim every at, scope in result { scope.extent() == extents.of_scope(outline.headers, at) }
 
   top = Scope<D> { conditions: [[]], selectors: [[]] }
@@ -39,6 +57,7 @@ fn scopes_of<D: Dialect>(outline: Outline<D>) -> List<Scope<D>> {
 }
 
 fn Scope.enter(self, header: Header<D>) -> Scope<D> {
+  claim identical(result.meaning(), header.scope_in(@meaning()))
   claim result.extent() == @extent().enter(header)
 
   Scope {
@@ -49,8 +68,13 @@ fn Scope.enter(self, header: Header<D>) -> Scope<D> {
 
 // Returns a rule for each combination that isn't contradictory.
 fn Scope.rules(self, dialect: D, declarations: [Traced<D>]) -> List<Rule<D>> {
+  proved require declarations.size > 0
   spec per_condition = Extent.of(@selectors).product(Extent.single(1 + declarations.size))
 
+  claim identical(
+    as_combinations(result),
+    kept(dialect, Section { scope: @meaning(), declarations }.combinations()),
+  )
   claim total_size(result) <= @extent().size_of_rules(declarations.size)
   claim are_consistent(dialect, result)
 
@@ -58,10 +82,29 @@ fn Scope.rules(self, dialect: D, declarations: [Traced<D>]) -> List<Rule<D>> {
   for row, written in @conditions {
     invariant total_size(flat) <= Extent.of(@conditions[..row]).product(per_condition).items
     invariant are_consistent(dialect, flat)
+    invariant identical(
+      as_combinations(flat),
+      kept(
+        dialect,
+        Section {
+          scope: meaning.Scope<D> { conditions: @conditions[..row], selectors: @selectors },
+          declarations,
+        }.combinations(),
+      ),
+    )
 
+    spec done = as_combinations(flat)
     spec before = total_size(flat)
-    conditions = Set.of(written).into_list()
+    conditions = without_repeats(written)
     for column, selector in @selectors {
+      invariant identical(
+        as_combinations(flat),
+        done + kept(dialect, @selectors[..column].map(each => Combination<D> {
+          conditions: written,
+          selector: each,
+          declarations,
+        })),
+      )
       invariant total_size(flat)
         <= before
           + column * (1 + written.size + declarations.size)
@@ -74,6 +117,23 @@ fn Scope.rules(self, dialect: D, declarations: [Traced<D>]) -> List<Rule<D>> {
   }
 
   flat
+}
+
+fn without_repeats<T: Key + Copy + Owned>(items: [T]) -> List<T> {
+  claim identical(result, meaning.without_repeats(items))
+
+  var seen = Set<T>()
+  for at, item in items {
+    invariant identical(seen.keys(), meaning.without_repeats(items[..at]))
+
+    seen.add(item)
+  }
+
+  seen.into_list()
+}
+
+spec fn Scope.meaning(self) -> meaning.Scope<D> {
+  meaning.Scope { conditions: @conditions, selectors: @selectors }
 }
 
 spec fn Scope.extent(self) -> ScopeExtent {

@@ -1,6 +1,7 @@
 // Lays a tree of blocks out in lists, so that the later passes are plain loops. Nothing recurses,
 // so blocks can nest to any depth.
 
+import ../meaning { Scope, Section, all_substituted, pairs, top_scope }
 import ../unnest { Block, Dialect, Item, NoParent, Piece, Traced }
 
 pub type Outline<D: Dialect> {
@@ -144,4 +145,33 @@ spec fn most_entries<D: Dialect>(items: [Item<D>]) -> Int {
   claim result >= items.size
 
   items.sum(item => if item is :block(block) { 2 + most_entries(block.items) } else { 1 })
+}
+
+// What an outline stands for.
+pub spec fn Outline.sections(self) -> [Section<D>] {
+  @runs.map(run => Section {
+    scope: scope_of(@headers, run.header),
+    declarations: run.declarations,
+  })
+}
+
+// The scope of the header at a position, or the top scope if there's no such header.
+pub spec fn scope_of<D: Dialect>(headers: [Header<D>], at: Int) -> Scope<D> {
+  decreases max(at, 0)
+
+  header = headers.get(at) else return top_scope<D>()
+  outer = if header.parent is some(parent) and parent < at {
+    scope_of(headers, parent)
+  } else {
+    top_scope<D>()
+  }
+
+  header.scope_in(outer)
+}
+
+pub spec fn Header.scope_in(self, outer: Scope<D>) -> Scope<D> {
+  Scope {
+    conditions: pairs(outer.conditions, @conditions),
+    selectors: all_substituted(@selectors, outer.selectors),
+  }
 }

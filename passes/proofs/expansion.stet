@@ -1,0 +1,14 @@
+// Why rules can be made, and dropped, one run at a time.
+
+part of expansion
+
+proof fn kept_join<D: Dialect>(dialect: D, a: [Combination<D>], b: [Combination<D>]) {
+  claim identical(kept(dialect, a + b), kept(dialect, a) + kept(dialect, b))
+}
+
+proof fn nothing_is_kept<D: Dialect>(dialect: D, section: Section<D>) {
+  require section.declarations.size == 0
+  claim kept(dialect, section.combinations()).size == 0
+
+  prove every each in section.combinations() { each.declarations.size == 0 }
+}
