@@ -6,6 +6,7 @@ pub module
 must only panic explicitly
 must terminate
 
+import ./meaning
 import ./passes/counting
 import ./passes/expansion
 import ./passes/merging
@@ -127,6 +128,10 @@ pub fn flatten<D: Dialect>(dialect: D, blocks: [Block<D>], limit: Size) -> List<
 // If `expanded_size` is over the limit, it fails before it multiplies anything out.
 pub fn expand<D: Dialect>(dialect: D, blocks: [Block<D>], limit: Size) -> List<Rule<D>>
     fails NoParent<D.Source> | TooLarge {
+  claim if succeeds {
+    identical(meaning.as_combinations(result), meaning.rules(dialect, blocks))
+  }
+
   claim if succeeds {
     total_size(result) <= limit and are_consistent(dialect, result)
   }

@@ -1,7 +1,11 @@
 // Lays a tree of blocks out in lists, so that the later passes are plain loops. Nothing recurses,
 // so blocks can nest to any depth.
 
-import ../meaning { Scope, Section, all_substituted, pairs, top_scope }
+part proofs/outline
+
+import ../meaning {
+  Place, Scope, Section, all_substituted, pairs, substituted, top_place, top_scope, weight,
+}
 import ../unnest { Block, Dialect, Item, NoParent, Piece, Traced }
 
 pub type Outline<D: Dialect> {
@@ -35,24 +39,40 @@ type OpenBlock<D: Dialect> {
   // Whether this block or one around it has a selector.
   has_selector: Bool,
   rest: [Item<D>],
+  inside: ProofOnly<Place<D>>,
 }
 
 pub fn Outline.of(dialect: D, blocks: [Block<D>]) -> Outline<D> {
+  claim if succeeds {
+    identical(result.sections(), meaning.sections(blocks, dialect.joiner()))
+  }
+
   var outline = Outline<D> { headers: [], runs: [] }
   joiner = dialect.joiner()
-  for block in blocks { outline.add_tree(block, joiner) }
+  for at, block in blocks {
+    invariant identical(outline.sections(), meaning.sections(blocks[..at], joiner))
+
+    outline.add_tree(block, joiner)
+  }
+
   outline
 }
 
 fn Outline.add_tree(edit self, root: Block<D>, joiner: [D.Part]) {
+  spec whole = (old self).sections() + top_place<D>(joiner).sections(root)
+
+  claim if succeeds { identical(@sections(), whole) }
+
   var stack: List<OpenBlock<D>> = [@open(root, none, false, joiner)]
   while stack.pop() is some(current) {
     invariant every open in stack { open.header < @headers.size }
+    invariant every open in stack { open.is_in(@headers, joiner) }
+    invariant identical(@sections() + pending(stack), whole)
 
     // Each pass adds a header or a run, or else closes a block, and the tree only has so many to
     // add. The measure leaves that bound out so that `stet add` can check it, without the claims.
-    invariant @headers.size + @runs.size + stack.sum(open => most_entries(open.rest))
-      <= old @headers.size + old @runs.size + 2 + most_entries(root.items)
+    invariant @headers.size + @runs.size + stack.sum(open => weight(open.rest))
+      <= old @headers.size + old @runs.size + 2 + weight(root.items)
     decreases (Int.max_value() - @headers.size, Int.max_value() - @runs.size, stack.size)
 
     first = current.rest.first() else continue
@@ -79,8 +99,18 @@ fn Outline.open(
   joiner: [D.Part],
 ) -> OpenBlock<D> {
   from block
+  spec place = place_of(old @headers, parent, is_in_selector, joiner)
+
   proved require if parent is some(outer) { outer < @headers.size }
   claim if succeeds { @headers.size == old @headers.size + 1 }
+  claim if succeeds {
+    identical(result.inside, place.inside(block))
+      and result.is_in(@headers, joiner)
+      and identical(@sections(), (old self).sections() + place.inside(block).bare_section(block))
+      and every at in 0..old @headers.size {
+        identical(scope_of(@headers, at), scope_of(old @headers, at))
+      }
+  }
 
   @headers.push(Header {
     parent,
@@ -88,7 +118,21 @@ fn Outline.open(
     conditions: if block.conditions.is_empty() { [[]] } else { block.conditions },
   })
 
+  prove every at in 0..old @headers.size {
+    identical(scope_of(@headers, at), scope_of(old @headers, at))
+  } by {
+    scope_stays(old @headers, @headers, at)
+  }
+
   header = @headers.size - 1
+  proof pairs_with_nothing(place.scope.conditions)
+  proof if block.selectors.is_empty() {
+    parent_alone(place.scope.selectors)
+  } else {
+    explicit_is_resolved(place, block.selectors, @headers[header].selectors)
+  }
+
+  prove identical(scope_of(@headers, header), place.inside(block).scope)
   if block.items.all(item => item is :block(_)) { @runs.push(Run { header, declarations: [] }) }
 
   OpenBlock {
@@ -96,6 +140,7 @@ fn Outline.open(
     source: block.source,
     has_selector: is_in_selector or not block.selectors.is_empty(),
     rest: block.items,
+    inside: proof_only(place.inside(block)),
   }
 }
 
@@ -104,6 +149,14 @@ fn explicit_selectors<D: Dialect>(
   is_in_selector: Bool,
   joiner: [D.Part],
 ) -> List<List<Piece<D.Part>>> {
+  claim if succeeds {
+    if block.selectors.is_empty() {
+      result == [[:parent]]
+    } else {
+      are_explicit(block.selectors, result, is_in_selector, joiner)
+    }
+  }
+
   if block.selectors.is_empty() { return [[:parent]] }
   if is_in_selector {
     return block.selectors.map(selector => with_parent(selector, joiner))
@@ -117,6 +170,12 @@ fn explicit_selectors<D: Dialect>(
 }
 
 fn with_parent<Part: Equal + Copy>(selector: [Piece<Part>], joiner: [Part]) -> List<Piece<Part>> {
+  claim if selector.has(:parent) {
+    identical(result, selector)
+  } else {
+    is_joined(selector, result, joiner)
+  }
+
   var pieces = List<Piece<Part>>()
   if not selector.has(:parent) {
     pieces.push(:parent)
@@ -128,23 +187,22 @@ fn with_parent<Part: Equal + Copy>(selector: [Piece<Part>], joiner: [Part]) -> L
 }
 
 fn leading_declarations<D: Dialect>(items: [Item<D>], source: D.Source) -> List<Traced<D>> {
+  claim identical(result, meaning.leading_declarations(items, source))
   claim result.size <= items.size
   claim if items.first() is some(:declaration(_)) { result.size > 0 }
 
   var declarations = List<Traced<D>>()
-  for item in items {
+  for at, item in items {
+    invariant identical(
+      declarations + meaning.leading_declarations(items[at..], source),
+      meaning.leading_declarations(items, source),
+    )
+
     :declaration(declaration) = item else break
     declarations.push(Traced { declaration, source })
   }
 
   declarations
-}
-
-// The most headers and runs that these items can add.
-spec fn most_entries<D: Dialect>(items: [Item<D>]) -> Int {
-  claim result >= items.size
-
-  items.sum(item => if item is :block(block) { 2 + most_entries(block.items) } else { 1 })
 }
 
 // What an outline stands for.
