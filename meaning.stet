@@ -13,6 +13,25 @@ pub spec fn rules<D: Dialect>(dialect: D, blocks: [Block<D>]) -> [Combination<D>
   kept(dialect, combinations(sections(blocks, dialect.joiner())))
 }
 
+// The sources of the blocks that refer to a parent, with no selector around them.
+pub spec fn orphans<D: Dialect>(blocks: [Block<D>]) -> [D.Source] {
+  blocks.flat_map(block => orphans_at(block))
+}
+
+pub spec fn orphans_at<D: Dialect>(block: Block<D>) -> [D.Source] {
+  decreases 1 + weight(block.items)
+
+  if block.selectors.any(selector => selector.has(:parent)) { return [block.source] }
+  if block.selectors.is_empty() { orphans_in(block.items) } else { [] }
+}
+
+pub spec fn orphans_in<D: Dialect>(items: [Item<D>]) -> [D.Source] {
+  decreases weight(items)
+
+  first = items.first() else return []
+  (if first is :block(block) { orphans_at(block) } else { [] }) + orphans_in(items[1..])
+}
+
 // All that a block applies to, with its alternatives multiplied out.
 pub spec data Scope<D: Dialect> { conditions: [[D.Condition]], selectors: [[D.Part]] }
 

@@ -108,6 +108,8 @@ pub fn flatten<D: Dialect>(dialect: D, blocks: [Block<D>], limit: Size) -> List<
       and is_fully_merged(dialect, result)
   }
 
+  claim (fails NoParent) == not meaning.orphans(blocks).is_empty()
+  claim if fails NoParent(orphan) { meaning.orphans(blocks).first() == orphan.source }
   claim if expanded_size(dialect, blocks) returns counted { succeeds == (counted <= limit) }
   claim if expand(dialect, blocks, limit) returns unmerged {
     succeeds and every property: D.Property {
@@ -136,6 +138,8 @@ pub fn expand<D: Dialect>(dialect: D, blocks: [Block<D>], limit: Size) -> List<R
     total_size(result) <= limit and are_consistent(dialect, result)
   }
 
+  claim (fails NoParent) == not meaning.orphans(blocks).is_empty()
+  claim if fails NoParent(orphan) { meaning.orphans(blocks).first() == orphan.source }
   claim if expanded_size(dialect, blocks) returns counted { succeeds == (counted <= limit) }
 
   outline = Outline.of(dialect, blocks)
@@ -166,6 +170,9 @@ pub fn merge<D: Dialect>(dialect: D, take rules: List<Rule<D>>) -> List<Rule<D>>
 // declarations, before any is dropped or merged. A block with no declarations of its own counts as
 // if it made empty rules. A size that doesn't fit in an Int is given as the largest Int.
 pub fn expanded_size<D: Dialect>(dialect: D, blocks: [Block<D>]) -> Int fails NoParent<D.Source> {
+  claim succeeds == meaning.orphans(blocks).is_empty()
+  claim if fails NoParent(orphan) { meaning.orphans(blocks).first() == orphan.source }
+
   counting.size(Outline.of(dialect, blocks))
 }
 

@@ -47,10 +47,14 @@ pub fn Outline.of(dialect: D, blocks: [Block<D>]) -> Outline<D> {
     identical(result.sections(), meaning.sections(blocks, dialect.joiner()))
   }
 
+  claim succeeds == meaning.orphans(blocks).is_empty()
+  claim if fails NoParent(orphan) { meaning.orphans(blocks).first() == orphan.source }
+
   var outline = Outline<D> { headers: [], runs: [] }
   joiner = dialect.joiner()
   for at, block in blocks {
     invariant identical(outline.sections(), meaning.sections(blocks[..at], joiner))
+    invariant meaning.orphans(blocks) == meaning.orphans(blocks[at..])
 
     outline.add_tree(block, joiner)
   }
@@ -62,12 +66,15 @@ fn Outline.add_tree(edit self, root: Block<D>, joiner: [D.Part]) {
   spec whole = (old self).sections() + top_place<D>(joiner).sections(root)
 
   claim if succeeds { identical(@sections(), whole) }
+  claim succeeds == meaning.orphans_at(root).is_empty()
+  claim if fails NoParent(orphan) { meaning.orphans_at(root).first() == orphan.source }
 
   var stack: List<OpenBlock<D>> = [@open(root, none, false, joiner)]
   while stack.pop() is some(current) {
     invariant every open in stack { open.header < @headers.size }
     invariant every open in stack { open.is_in(@headers, joiner) }
     invariant identical(@sections() + pending(stack), whole)
+    invariant pending_orphans(stack) == meaning.orphans_at(root)
 
     // Each pass adds a header or a run, or else closes a block, and the tree only has so many to
     // add. The measure leaves that bound out so that `stet add` can check it, without the claims.
@@ -84,6 +91,7 @@ fn Outline.add_tree(edit self, root: Block<D>, joiner: [D.Part]) {
       }
       :declaration(_) => {
         declarations = leading_declarations(current.rest, current.source)
+        proof declarations_are_not_orphans(current.rest, current.source)
         stack.push(OpenBlock { ..current, rest: current.rest[declarations.size..] })
         @runs.push(Run { header: current.header, declarations })
       }
@@ -103,6 +111,8 @@ fn Outline.open(
 
   proved require if parent is some(outer) { outer < @headers.size }
   claim if succeeds { @headers.size == old @headers.size + 1 }
+  claim fails == (not is_in_selector and block.selectors.any(selector => selector.has(:parent)))
+  claim if fails NoParent(orphan) { orphan.source == block.source }
   claim if succeeds {
     identical(result.inside, place.inside(block))
       and result.is_in(@headers, joiner)

@@ -61,4 +61,5 @@ test "each declaration names the block that it was written in" {
 test "a parent reference with no parent is refused" {
   expect expanded(`a { } b, &:hover { x: 1; }`) fails NoParent { source: 2 }
   expect expanded(`{ { & { } } }`) fails NoParent { source: 3 }
+  expect "{NoParent { source: 3 }}" == "a selector refers to its parent, but has none"
 }

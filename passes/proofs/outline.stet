@@ -1,4 +1,4 @@
-// Why an outline has the sections of the blocks that it was made from.
+// Why an outline has the sections of the blocks that it was made from, and finds their orphans.
 
 part of outline
 
@@ -6,6 +6,19 @@ part of outline
 spec fn pending<D: Dialect>(stack: [OpenBlock<D>]) -> [Section<D>] {
   top = stack.last() else return []
   top.inside.sections_in(top.rest, top.source) + pending(stack[..stack.size - 1])
+}
+
+spec fn pending_orphans<D: Dialect>(stack: [OpenBlock<D>]) -> [D.Source] {
+  top = stack.last() else return []
+  (if top.has_selector { [] } else { meaning.orphans_in(top.rest) })
+    + pending_orphans(stack[..stack.size - 1])
+}
+
+proof fn declarations_are_not_orphans<D: Dialect>(items: [Item<D>], source: D.Source) {
+  claim meaning.orphans_in(items[meaning.leading_declarations(items, source).size..])
+    == meaning.orphans_in(items)
+
+  if items.first() is some(:declaration(_)) { declarations_are_not_orphans(items[1..], source) }
 }
 
 spec fn OpenBlock.is_in(self, headers: [Header<D>], joiner: [D.Part]) -> Bool {
