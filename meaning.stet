@@ -13,6 +13,11 @@ pub spec fn rules<D: Dialect>(dialect: D, blocks: [Block<D>]) -> [Combination<D>
   kept(dialect, combinations(sections(blocks, dialect.joiner())))
 }
 
+// The size of the blocks' combinations, before any is dropped or has its repeats left out.
+pub spec fn size<D: Dialect>(dialect: D, blocks: [Block<D>]) -> Int {
+  size_of(combinations(sections(blocks, dialect.joiner())))
+}
+
 // The sources of the blocks that refer to a parent, with no selector around them.
 pub spec fn orphans<D: Dialect>(blocks: [Block<D>]) -> [D.Source] {
   blocks.flat_map(block => orphans_at(block))
@@ -180,6 +185,12 @@ pub spec fn Section.combinations(self) -> [Combination<D>] {
 
 pub spec fn combinations<D: Dialect>(sections: [Section<D>]) -> [Combination<D>] {
   sections.flat_map(section => section.combinations())
+}
+
+pub spec fn size_of<D: Dialect>(combinations: [Combination<D>]) -> Int {
+  claim result >= 0
+
+  combinations.sum(each => 1 + each.conditions.size + each.selector.size + each.declarations.size)
 }
 
 // Each combination that has declarations and isn't contradictory, without its repeated conditions.

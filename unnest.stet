@@ -111,6 +111,11 @@ pub fn flatten<D: Dialect>(dialect: D, blocks: [Block<D>], limit: Size) -> List<
   claim (fails NoParent) == not meaning.orphans(blocks).is_empty()
   claim if fails NoParent(orphan) { meaning.orphans(blocks).first() == orphan.source }
   claim if expanded_size(dialect, blocks) returns counted { succeeds == (counted <= limit) }
+  claim succeeds == (meaning.orphans(blocks).is_empty() and meaning.size(dialect, blocks) <= limit)
+  claim if fails TooLarge(refusal) {
+    refusal.size == min(meaning.size(dialect, blocks), Int.max_value()) and refusal.limit == limit
+  }
+
   claim if expand(dialect, blocks, limit) returns unmerged {
     succeeds and every property: D.Property {
       identical(cascade(dialect, result, property), cascade(dialect, unmerged, property))
@@ -141,11 +146,15 @@ pub fn expand<D: Dialect>(dialect: D, blocks: [Block<D>], limit: Size) -> List<R
   claim (fails NoParent) == not meaning.orphans(blocks).is_empty()
   claim if fails NoParent(orphan) { meaning.orphans(blocks).first() == orphan.source }
   claim if expanded_size(dialect, blocks) returns counted { succeeds == (counted <= limit) }
+  claim succeeds == (meaning.orphans(blocks).is_empty() and meaning.size(dialect, blocks) <= limit)
+  claim if fails TooLarge(refusal) {
+    refusal.size == min(meaning.size(dialect, blocks), Int.max_value()) and refusal.limit == limit
+  }
 
   outline = Outline.of(dialect, blocks)
   size = counting.size(outline)
   if size > limit { fail TooLarge { size, limit } }
-  expansion.rules(dialect, outline)
+  expansion.rules(dialect, outline, proof_only(limit))
 }
 
 // Moves each rule's declarations to the end of the nearest earlier rule that has the same
@@ -170,6 +179,10 @@ pub fn merge<D: Dialect>(dialect: D, take rules: List<Rule<D>>) -> List<Rule<D>>
 // declarations, before any is dropped or merged. A block with no declarations of its own counts as
 // if it made empty rules. A size that doesn't fit in an Int is given as the largest Int.
 pub fn expanded_size<D: Dialect>(dialect: D, blocks: [Block<D>]) -> Int fails NoParent<D.Source> {
+  claim if succeeds {
+    result == min(meaning.size(dialect, blocks), Int.max_value())
+  }
+
   claim succeeds == meaning.orphans(blocks).is_empty()
   claim if fails NoParent(orphan) { meaning.orphans(blocks).first() == orphan.source }
 

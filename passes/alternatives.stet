@@ -2,12 +2,10 @@
 
 import ../meaning { all_substituted, pairs, prefixed, substituted }
 import ../unnest { Piece }
-import ./extents { Extent }
 
 // Returns each of the heads followed by each of the tails.
 pub fn product<T: Copy + Owned>(take heads: List<List<T>>, tails: [List<T>]) -> List<List<T>> {
   claim identical(result, pairs(old heads, tails))
-  claim Extent.of(result) == Extent.of(old heads).product(Extent.of(tails))
 
   // Copying the heads here would make a selector with many parent references take quadratic time.
   if tails is [only] {
@@ -19,11 +17,8 @@ pub fn product<T: Copy + Owned>(take heads: List<List<T>>, tails: [List<T>]) -> 
   for row, head in heads {
     invariant identical(joined, pairs(heads[..row], tails))
 
-    spec before = Extent.of(joined)
     for column, tail in tails {
       invariant identical(joined, pairs(heads[..row], tails) + prefixed(head, tails[..column]))
-      invariant Extent.of(joined)
-        == before.union(Extent.single(head.size).product(Extent.of(tails[..column])))
 
       joined.push(head + tail)
     }
@@ -34,7 +29,6 @@ pub fn product<T: Copy + Owned>(take heads: List<List<T>>, tails: [List<T>]) -> 
 
 fn extend_each<T: Copy + Owned>(edit heads: List<List<T>>, tail: [T]) {
   claim identical(heads, pairs(old heads, [tail]))
-  claim Extent.of(heads) == Extent.of(old heads).product(Extent.single(tail.size))
 
   for at in 0..heads.size { heads[at].extend(tail) }
 }
@@ -46,14 +40,9 @@ pub fn substitute<Part: Copy + Owned>(
   parents: [List<Part>],
 ) -> List<List<Part>> {
   claim identical(result, all_substituted(selectors, parents))
-  claim Extent.of(result) == extents.of_selectors(selectors, Extent.of(parents))
 
   var all = List<List<Part>>()
-  for at, selector in selectors {
-    invariant Extent.of(all) == extents.of_selectors(selectors[..at], Extent.of(parents))
-
-    all.append(substitute_one(selector, parents))
-  }
+  for selector in selectors { all.append(substitute_one(selector, parents)) }
 
   all
 }
@@ -63,12 +52,10 @@ fn substitute_one<Part: Copy + Owned>(
   parents: [List<Part>],
 ) -> List<List<Part>> {
   claim identical(result, substituted(selector, parents))
-  claim Extent.of(result) == extents.of_selector(selector, Extent.of(parents))
 
   var heads: List<List<Part>> = [[]]
   for at, piece in selector {
     invariant identical(heads, substituted(selector[..at], parents))
-    invariant Extent.of(heads) == extents.of_selector(selector[..at], Extent.of(parents))
 
     match piece {
       :part(part) => extend_each(edit heads, [part])

@@ -3,9 +3,10 @@
 // A few nested blocks can multiply out to more than an Int holds, so every count here stops at the
 // largest Int. That's above any limit, so it can't change what's refused.
 
+import ../meaning { combinations, size_of, top_scope }
 import ../unnest { Dialect, Piece }
 import ./extents { Extent, ScopeExtent }
-import ./outline { Header, Outline }
+import ./outline { Header, Outline, scope_of }
 
 type Count = Int where it >= 0
 
@@ -15,13 +16,14 @@ type Tally { alternatives: Count, items: Count }
 type ScopeTally { conditions: Tally, selectors: Tally }
 
 pub fn size<D: Dialect>(outline: Outline<D>) -> Int {
-  claim result == capped(extents.size(outline))
+  claim result == capped(size_of(combinations(outline.sections())))
 
   scopes = tally_scopes(outline)
   var total: Count = 0
   for at, run in outline.runs {
-    invariant total == capped(extents.size_of_runs(outline.headers, outline.runs[..at]))
+    invariant total == capped(size_of(combinations(outline.sections()[..at])))
 
+    proof extents.measures_section(outline.sections()[at])
     total = plus(total, scopes[run.header].size_of_rules(run.declarations.size))
   }
 
@@ -30,16 +32,24 @@ pub fn size<D: Dialect>(outline: Outline<D>) -> Int {
 
 fn tally_scopes<D: Dialect>(outline: Outline<D>) -> List<ScopeTally> {
   claim result.size == outline.headers.size
-  claim every at, scope in result { scope.counts(extents.of_scope(outline.headers, at)) }
+  claim every at, scope in result { scope.counts(ScopeExtent.of(scope_of(outline.headers, at))) }
 
   top = ScopeTally { conditions: Tally.single(0), selectors: Tally.single(0) }
   var scopes = List<ScopeTally>()
   for done, header in outline.headers {
     // A parent comes before its children, so its tally is already right.
     invariant scopes.size == done
-    invariant every at, scope in scopes { scope.counts(extents.of_scope(outline.headers, at)) }
+    invariant every at, scope in scopes {
+      scope.counts(ScopeExtent.of(scope_of(outline.headers, at)))
+    }
 
     outer = if header.parent is some(parent) { scopes[parent] } else { top }
+    proof if header.parent is some(parent) {
+      extents.measures_scope(scope_of(outline.headers, parent), header)
+    } else {
+      extents.measures_scope(top_scope<D>(), header)
+    }
+
     scopes.push(outer.enter(header))
   }
 

@@ -2,18 +2,19 @@
 
 part proofs/expansion
 
-import ../meaning { Combination, Section, as_combinations, combinations, kept }
+import ../meaning { Combination, Section, as_combinations, combinations, kept, size_of }
 import ../unnest { Dialect, Rule, Traced, are_consistent, total_size }
 import ./alternatives
-import ./extents { Extent, ScopeExtent }
 import ./outline { Header, Outline, scope_of }
 
 // All that a block applies to, with its alternatives multiplied out.
 type Scope<D: Dialect> { conditions: List<List<D.Condition>>, selectors: List<List<D.Part>> }
 
-pub fn rules<D: Dialect>(dialect: D, outline: Outline<D>) -> List<Rule<D>> {
+pub fn rules<D: Dialect>(dialect: D, outline: Outline<D>, limit: ProofOnly<Size>) -> List<Rule<D>> {
+  // Nothing is multiplied out until it's known to fit.
+  proved require size_of(combinations(outline.sections())) <= limit
   claim identical(as_combinations(result), kept(dialect, combinations(outline.sections())))
-  claim total_size(result) <= extents.size(outline)
+  claim total_size(result) <= limit
   claim are_consistent(dialect, result)
 
   scopes = scopes_of(outline)
@@ -23,7 +24,6 @@ pub fn rules<D: Dialect>(dialect: D, outline: Outline<D>) -> List<Rule<D>> {
       as_combinations(flat),
       kept(dialect, combinations(outline.sections()[..at])),
     )
-    invariant total_size(flat) <= extents.size_of_runs(outline.headers, outline.runs[..at])
 
     proof kept_join(
       dialect,
@@ -38,13 +38,14 @@ pub fn rules<D: Dialect>(dialect: D, outline: Outline<D>) -> List<Rule<D>> {
     flat.append(scopes[run.header].rules(dialect, run.declarations))
   }
 
+  proof dropping_only_shrinks(dialect, combinations(outline.sections()))
+  prove total_size(flat) == size_of(as_combinations(flat))
   flat
 }
 
 fn scopes_of<D: Dialect>(outline: Outline<D>) -> List<Scope<D>> {
   claim result.size == outline.headers.size
   claim every at, scope in result { identical(scope.meaning(), scope_of(outline.headers, at)) }
-  claim every at, scope in result { scope.extent() == extents.of_scope(outline.headers, at) }
 
   top = Scope<D> { conditions: [[]], selectors: [[]] }
   var scopes = List<Scope<D>>()
@@ -58,7 +59,6 @@ fn scopes_of<D: Dialect>(outline: Outline<D>) -> List<Scope<D>> {
 
 fn Scope.enter(self, header: Header<D>) -> Scope<D> {
   claim identical(result.meaning(), header.scope_in(@meaning()))
-  claim result.extent() == @extent().enter(header)
 
   Scope {
     conditions: alternatives.product(@conditions, header.conditions),
@@ -69,18 +69,15 @@ fn Scope.enter(self, header: Header<D>) -> Scope<D> {
 // Returns a rule for each combination that isn't contradictory.
 fn Scope.rules(self, dialect: D, declarations: [Traced<D>]) -> List<Rule<D>> {
   proved require declarations.size > 0
-  spec per_condition = Extent.of(@selectors).product(Extent.single(1 + declarations.size))
 
   claim identical(
     as_combinations(result),
     kept(dialect, Section { scope: @meaning(), declarations }.combinations()),
   )
-  claim total_size(result) <= @extent().size_of_rules(declarations.size)
   claim are_consistent(dialect, result)
 
   var flat = List<Rule<D>>()
   for row, written in @conditions {
-    invariant total_size(flat) <= Extent.of(@conditions[..row]).product(per_condition).items
     invariant are_consistent(dialect, flat)
     invariant identical(
       as_combinations(flat),
@@ -94,7 +91,6 @@ fn Scope.rules(self, dialect: D, declarations: [Traced<D>]) -> List<Rule<D>> {
     )
 
     spec done = as_combinations(flat)
-    spec before = total_size(flat)
     conditions = without_repeats(written)
     for column, selector in @selectors {
       invariant identical(
@@ -105,10 +101,6 @@ fn Scope.rules(self, dialect: D, declarations: [Traced<D>]) -> List<Rule<D>> {
           declarations,
         })),
       )
-      invariant total_size(flat)
-        <= before
-          + column * (1 + written.size + declarations.size)
-          + Extent.of(@selectors[..column]).items
 
       if not dialect.is_contradictory(conditions, selector) {
         flat.push(Rule { conditions, selector, declarations })
@@ -134,8 +126,4 @@ fn without_repeats<T: Key + Copy + Owned>(items: [T]) -> List<T> {
 
 spec fn Scope.meaning(self) -> meaning.Scope<D> {
   meaning.Scope { conditions: @conditions, selectors: @selectors }
-}
-
-spec fn Scope.extent(self) -> ScopeExtent {
-  ScopeExtent { conditions: Extent.of(@conditions), selectors: Extent.of(@selectors) }
 }

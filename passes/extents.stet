@@ -1,8 +1,11 @@
 // The exact size of an expansion, in numbers that can't overflow. It's only here for proofs:
-// counting is proved to return it, and expansion to build no more than it.
+// counting is proved to follow these sums, and the lemmas show that they measure the real lists.
 
-import ../unnest { Dialect, Piece }
-import ./outline { Header, Outline, Run }
+import ../meaning {
+  Combination, Scope, Section, all_substituted, pairs, prefixed, size_of, substituted,
+}
+import ../unnest { Dialect, Piece, Traced }
+import ./outline { Header }
 
 // How many alternatives there are, and how many items they have between them.
 pub spec data Extent { alternatives: Int, items: Int } where alternatives >= 0 and items >= 0
@@ -41,6 +44,10 @@ pub spec fn of_selectors<Part>(selectors: [List<Piece<Part>>], parents: Extent) 
 
 pub spec data ScopeExtent { conditions: Extent, selectors: Extent }
 
+pub spec fn ScopeExtent.of<D: Dialect>(scope: Scope<D>) -> ScopeExtent {
+  ScopeExtent { conditions: Extent.of(scope.conditions), selectors: Extent.of(scope.selectors) }
+}
+
 pub spec fn ScopeExtent.enter<D: Dialect>(self, header: Header<D>) -> ScopeExtent {
   ScopeExtent {
     conditions: @conditions.product(Extent.of(header.conditions)),
@@ -55,27 +62,71 @@ pub spec fn ScopeExtent.size_of_rules(self, declarations: Int) -> Int {
   @conditions.product(@selectors).product(Extent.single(1 + declarations)).items
 }
 
-// The scope of the header at a position, or the top scope if there's no such header.
-pub spec fn of_scope<D: Dialect>(headers: [Header<D>], at: Int) -> ScopeExtent {
-  decreases max(at, 0)
+pub proof fn measures_scope<D: Dialect>(outer: Scope<D>, header: Header<D>) {
+  claim ScopeExtent.of(header.scope_in(outer)) == ScopeExtent.of(outer).enter(header)
 
-  top = ScopeExtent { conditions: Extent.single(0), selectors: Extent.single(0) }
-  header = headers.get(at) else return top
-  outer = if header.parent is some(parent) and parent < at {
-    of_scope(headers, parent)
-  } else {
-    top
+  measures_pairs(outer.conditions, header.conditions)
+  measures_selectors(header.selectors, outer.selectors)
+}
+
+pub proof fn measures_section<D: Dialect>(section: Section<D>) {
+  decreases section.scope.conditions.size
+  claim size_of(section.combinations())
+    == ScopeExtent.of(section.scope).size_of_rules(section.declarations.size)
+
+  all = section.scope.conditions
+  if all.last() is some(conditions) {
+    measures_section(Section<D> {
+      ..section,
+      scope: Scope<D> { ..section.scope, conditions: all[..all.size - 1] },
+    })
+
+    measures_row<D>(conditions, section.scope.selectors, section.declarations)
   }
-
-  outer.enter(header)
 }
 
-pub spec fn size_of_runs<D: Dialect>(headers: [Header<D>], runs: [Run<D>]) -> Int {
-  claim result >= 0
-
-  runs.sum(run => of_scope(headers, run.header).size_of_rules(run.declarations.size))
+proof fn measures_row<D: Dialect>(
+  conditions: [D.Condition],
+  selectors: [[D.Part]],
+  declarations: [Traced<D>],
+) {
+  claim size_of(selectors.map(selector => Combination<D> { conditions, selector, declarations }))
+    == selectors.size * (1 + conditions.size + declarations.size) + Extent.of(selectors).items
 }
 
-pub spec fn size<D: Dialect>(outline: Outline<D>) -> Int {
-  size_of_runs(outline.headers, outline.runs)
+proof fn measures_selectors<Part>(selectors: [List<Piece<Part>>], parents: [[Part]]) {
+  claim Extent.of(all_substituted(selectors, parents))
+    == of_selectors(selectors, Extent.of(parents))
+
+  if selectors.last() is some(last) {
+    measures_selectors(selectors[..selectors.size - 1], parents)
+    measures_selector(last, parents)
+  }
+}
+
+proof fn measures_selector<Part>(selector: [Piece<Part>], parents: [[Part]]) {
+  claim Extent.of(substituted(selector, parents)) == of_selector(selector, Extent.of(parents))
+
+  if selector.last() is some(last) {
+    earlier = selector[..selector.size - 1]
+    measures_selector(earlier, parents)
+    if last is :part(part) {
+      measures_pairs(substituted(earlier, parents), [[part]])
+    } else {
+      measures_pairs(substituted(earlier, parents), parents)
+    }
+  }
+}
+
+proof fn measures_pairs<T>(heads: [[T]], tails: [[T]]) {
+  claim Extent.of(pairs(heads, tails)) == Extent.of(heads).product(Extent.of(tails))
+
+  if heads.last() is some(last) {
+    measures_pairs(heads[..heads.size - 1], tails)
+    measures_prefixed(last, tails)
+  }
+}
+
+proof fn measures_prefixed<T>(head: [T], tails: [[T]]) {
+  claim Extent.of(prefixed(head, tails)) == Extent.single(head.size).product(Extent.of(tails))
 }

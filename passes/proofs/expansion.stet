@@ -12,3 +12,13 @@ proof fn nothing_is_kept<D: Dialect>(dialect: D, section: Section<D>) {
 
   prove every each in section.combinations() { each.declarations.size == 0 }
 }
+
+proof fn dropping_only_shrinks<D: Dialect>(dialect: D, all: [Combination<D>]) {
+  claim size_of(kept(dialect, all)) <= size_of(all)
+
+  last = all.size - 1
+  if last >= 0 {
+    dropping_only_shrinks(dialect, all[..last])
+    kept_join(dialect, all[..last], [all[last]])
+  }
+}
