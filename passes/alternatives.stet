@@ -1,6 +1,6 @@
 // Multiplies out alternatives. Each alternative is a list, of a selector's parts or of conditions.
 
-import ../meaning { all_substituted, pairs, prefixed, substituted }
+import ../meaning { all_substituted, pairs, substituted }
 import ../unnest { Piece }
 
 // Returns each of the heads followed by each of the tails.
@@ -14,14 +14,8 @@ pub fn product<T: Copy + Owned>(take heads: List<List<T>>, tails: [List<T>]) -> 
   }
 
   var joined = List<List<T>>()
-  for row, head in heads {
-    invariant identical(joined, pairs(heads[..row], tails))
-
-    for column, tail in tails {
-      invariant identical(joined, pairs(heads[..row], tails) + prefixed(head, tails[..column]))
-
-      joined.push(head + tail)
-    }
+  for head in heads {
+    for tail in tails { joined.push(head + tail) }
   }
 
   joined
@@ -54,9 +48,7 @@ fn substitute_one<Part: Copy + Owned>(
   claim identical(result, substituted(selector, parents))
 
   var heads: List<List<Part>> = [[]]
-  for at, piece in selector {
-    invariant identical(heads, substituted(selector[..at], parents))
-
+  for piece in selector {
     match piece {
       :part(part) => extend_each(edit heads, [part])
       :parent => heads = product(heads, parents)

@@ -123,9 +123,13 @@ fn Tally.product(self, tails: Tally) -> Tally {
       if @counts(left) and tails.counts(right) { result.counts(left.product(right)) }
     }
   } by {
-    // Capping its factors first changes none of the three products.
+    // Capping its factors first doesn't change the number of alternatives,
     capping_commutes(left.alternatives, right.alternatives)
+
+    // or of the heads' items,
     capping_commutes(left.items, right.alternatives)
+
+    // or of the tails' items.
     capping_commutes(left.alternatives, right.items)
   }
 

@@ -25,11 +25,6 @@ pub fn rules<D: Dialect>(dialect: D, outline: Outline<D>, limit: ProofOnly<Size>
       kept(dialect, combinations(outline.sections()[..at])),
     )
 
-    proof kept_join(
-      dialect,
-      combinations(outline.sections()[..at]),
-      outline.sections()[at].combinations(),
-    )
     if run.declarations.is_empty() {
       proof nothing_is_kept(dialect, outline.sections()[at])
       continue
@@ -38,7 +33,6 @@ pub fn rules<D: Dialect>(dialect: D, outline: Outline<D>, limit: ProofOnly<Size>
     flat.append(scopes[run.header].rules(dialect, run.declarations))
   }
 
-  proof dropping_only_shrinks(dialect, combinations(outline.sections()))
   prove total_size(flat) == size_of(as_combinations(flat))
   flat
 }
@@ -78,7 +72,6 @@ fn Scope.rules(self, dialect: D, declarations: [Traced<D>]) -> List<Rule<D>> {
 
   var flat = List<Rule<D>>()
   for row, written in @conditions {
-    invariant are_consistent(dialect, flat)
     invariant identical(
       as_combinations(flat),
       kept(

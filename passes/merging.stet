@@ -30,7 +30,6 @@ pub fn merge<D: Dialect>(dialect: D, take rules: List<Rule<D>>) -> List<Rule<D>>
   var merger = Merger<D> { rules: [], last_with_target: Map(), last_setter: Map() }
   for at, rule in take rules {
     invariant total_size(merger.rules) <= total_size((old rules)[..at])
-    invariant is_fully_merged(dialect, merger.rules)
     invariant every property: D.Property {
       identical(
         cascade(dialect, merger.rules, property),

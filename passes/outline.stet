@@ -53,6 +53,7 @@ pub fn Outline.of(dialect: D, blocks: [Block<D>]) -> Outline<D> {
   var outline = Outline<D> { headers: [], runs: [] }
   joiner = dialect.joiner()
   for at, block in blocks {
+    // The blocks so far are laid out, and had no orphan.
     invariant identical(outline.sections(), meaning.sections(blocks[..at], joiner))
     invariant meaning.orphans(blocks) == meaning.orphans(blocks[at..])
 
@@ -130,8 +131,6 @@ fn Outline.open(
 
   prove every at in 0..old @headers.size {
     identical(scope_of(@headers, at), scope_of(old @headers, at))
-  } by {
-    scope_stays(old @headers, @headers, at)
   }
 
   header = @headers.size - 1

@@ -265,13 +265,5 @@ proof fn winner_of_row<D: Dialect>(
 proof fn meets_pairs<D: Dialect>(query: Query<D>, heads: [[D.Condition]], tails: [[D.Condition]]) {
   claim query.meets_any(pairs(heads, tails)) == (query.meets_any(heads) and query.meets_any(tails))
 
-  if heads.last() is some(head) {
-    meets_pairs(query, heads[..heads.size - 1], tails)
-    prove every tail in tails {
-      query.meets(head + tail) == (query.meets(head) and query.meets(tail))
-    }
-
-    prove query.meets_any(meaning.prefixed(head, tails))
-      == (query.meets(head) and query.meets_any(tails))
-  }
+  if heads.last() is some(head) { meets_pairs(query, heads[..heads.size - 1], tails) }
 }

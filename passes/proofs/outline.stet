@@ -35,15 +35,6 @@ spec fn place_of<D: Dialect>(
   Place { scope, is_in_selector, joiner }
 }
 
-// Later headers don't change an earlier one's scope.
-proof fn scope_stays<D: Dialect>(before: [Header<D>], after: [Header<D>], at: Int) {
-  require 0 <= at < before.size <= after.size, identical(after[..before.size], before)
-  decreases at
-  claim identical(scope_of(after, at), scope_of(before, at))
-
-  if before[at].parent is some(parent) and parent < at { scope_stays(before, after, parent) }
-}
-
 // `explicit` is a parent reference, the joiner and then the selector.
 spec fn is_joined<Part>(selector: [Piece<Part>], explicit: [Piece<Part>], joiner: [Part]) -> Bool {
   explicit.size == 1 + joiner.size + selector.size
@@ -113,16 +104,12 @@ proof fn joined_follows_parent<Part>(
       joined_follows_parent(selector, shorter, rest, parents)
       pairs_with_nothing(pairs(parents, [rest]))
       pairs_associate(parents, [rest], [[part]])
-    } else {
-      pairs_with_nothing(parents)
     }
   }
 }
 
 proof fn parent_alone<Part>(parents: [[Part]]) {
   claim identical(all_substituted([[Piece<Part>.parent]], parents), parents)
-
-  pairs_with_nothing(parents)
 }
 
 proof fn pairs_with_nothing<T>(lists: [[T]]) {
