@@ -14,6 +14,7 @@ type Merger<D: Dialect> {
   // The position of the last rule that sets each property.
   last_setter: Map<D.Property, Size>,
 }
+  claim every _, at in @last_with_target { at < @rules.size }
 
 pub fn merge<D: Dialect>(dialect: D, take rules: List<Rule<D>>) -> List<Rule<D>> {
   claim total_size(result) <= total_size(old rules)
@@ -29,6 +30,7 @@ pub fn merge<D: Dialect>(dialect: D, take rules: List<Rule<D>>) -> List<Rule<D>>
 
   var merger = Merger<D> { rules: [], last_with_target: Map(), last_setter: Map() }
   for at, rule in take rules {
+    invariant merger.is_indexed(dialect)
     invariant total_size(merger.rules) <= total_size((old rules)[..at])
     invariant every property: D.Property {
       identical(
@@ -47,23 +49,28 @@ pub fn merge<D: Dialect>(dialect: D, take rules: List<Rule<D>>) -> List<Rule<D>>
   merger.rules
 }
 
+// Its claims are conditional, since a `proved require` that calls the dialect would have to be
+// proved again in every importer's release.
 fn Merger.add(edit self, dialect: D, take rule: Rule<D>) {
-  proved require @knows_targets()
-  proved require every property: D.Property { @knows_setter(dialect, property) }
+  spec was_indexed = (old self).is_indexed(dialect)
+
   claim total_size(@rules) <= total_size(old @rules) + (old rule).size()
   claim if are_consistent(dialect, old @rules + [old rule]) { are_consistent(dialect, @rules) }
-  claim if is_fully_merged(dialect, old @rules) { is_fully_merged(dialect, @rules) }
-  claim @knows_targets()
-  claim every property: D.Property { @knows_setter(dialect, property) }
-  claim every property: D.Property {
-    identical(
-      cascade(dialect, @rules, property),
-      cascade(dialect, old @rules, property) + (old rule).contenders(dialect, property),
-    )
+  claim if was_indexed { @is_indexed(dialect) }
+  claim if was_indexed and is_fully_merged(dialect, old @rules) { is_fully_merged(dialect, @rules) }
+  claim if was_indexed {
+    every property: D.Property {
+      identical(
+        cascade(dialect, @rules, property),
+        cascade(dialect, old @rules, property) + (old rule).contenders(dialect, property),
+      )
+    }
   }
 
-  claim every target: Target<D> {
-    identical(declarations_for(@rules, target), declarations_for(old @rules + [old rule], target))
+  claim if was_indexed {
+    every target: Target<D> {
+      identical(declarations_for(@rules, target), declarations_for(old @rules + [old rule], target))
+    }
   }
 
   target = (rule.conditions, rule.selector)
@@ -73,31 +80,33 @@ fn Merger.add(edit self, dialect: D, take rule: Rule<D>) {
   if @last_with_target.get(target) is some(earlier) and not @is_any_set_after(earlier, properties) {
     @rules[earlier].declarations.append(take rule.declarations)
     @record_setter(earlier, properties)
-    prove every property: D.Property {
-      identical(
-        @rules[earlier].contenders(dialect, property),
-        (old @rules)[earlier].contenders(dialect, property)
-          + (old rule).contenders(dialect, property),
-      )
-    }
+    proof if was_indexed {
+      prove every property: D.Property {
+        identical(
+          @rules[earlier].contenders(dialect, property),
+          (old @rules)[earlier].contenders(dialect, property)
+            + (old rule).contenders(dialect, property),
+        )
+      }
 
-    prove every property: D.Property {
-      identical(
-        cascade(dialect, @rules, property),
-        cascade(dialect, old @rules, property) + (old rule).contenders(dialect, property),
-      )
-    } by {
-      cascade_grows(dialect, old @rules, @rules, earlier, old rule, property)
-    }
+      prove every property: D.Property {
+        identical(
+          cascade(dialect, @rules, property),
+          cascade(dialect, old @rules, property) + (old rule).contenders(dialect, property),
+        )
+      } by {
+        cascade_grows(dialect, old @rules, @rules, earlier, old rule, property)
+      }
 
-    prove every other: Target<D> {
-      identical(declarations_for(@rules, other), declarations_for(old @rules + [old rule], other))
-    } by {
-      declarations_grow(old @rules, @rules, earlier, old rule, other)
+      prove every other: Target<D> {
+        identical(declarations_for(@rules, other), declarations_for(old @rules + [old rule], other))
+      } by {
+        declarations_grow(old @rules, @rules, earlier, old rule, other)
+      }
     }
   } else {
-    @last_with_target.put(target, @rules.size)
     @record_setter(@rules.size, properties)
+    @last_with_target.put(target, @rules.size)
     @rules.push(rule)
   }
 }

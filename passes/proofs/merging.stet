@@ -2,6 +2,10 @@
 
 part of merging
 
+spec fn Merger.is_indexed(self, dialect: D) -> Bool {
+  @knows_targets() and every property: D.Property { @knows_setter(dialect, property) }
+}
+
 // Each target leads to the last rule that has it.
 spec fn Merger.knows_targets(self) -> Bool {
   (every target, at in @last_with_target { at < @rules.size and @rules[at].has_target(target) })
