@@ -79,7 +79,7 @@ fn Outline.add_tree(edit self, root: Block<D>, joiner: [D.Part]) {
 
     // Each pass adds a header or a run, or else closes a block, and the tree only has so many to
     // add. The measure leaves that bound out so that `stet add` can check it, without the claims.
-    invariant @headers.size + @runs.size + stack.sum(open => weight(open.rest))
+    invariant @headers.size + @runs.size + pending_weight(stack)
       <= old @headers.size + old @runs.size + 2 + weight(root.items)
     decreases (Int.max_value() - @headers.size, Int.max_value() - @runs.size, stack.size)
 
@@ -87,12 +87,16 @@ fn Outline.add_tree(edit self, root: Block<D>, joiner: [D.Part]) {
     match first {
       :block(block) => {
         inner = @open(block, current.header, current.has_selector, joiner)
+
+        // This lemma and the next keep the proof short, since each importer repeats some of it.
+        proof opening_moves_on(stack, current, block, inner)
         stack.push(OpenBlock { ..current, rest: current.rest[1..] })
         stack.push(inner)
       }
       :declaration(_) => {
         declarations = leading_declarations(current.rest, current.source)
-        proof declarations_are_not_orphans(current.rest, current.source)
+
+        proof a_run_moves_on(stack, current)
         stack.push(OpenBlock { ..current, rest: current.rest[declarations.size..] })
         @runs.push(Run { header: current.header, declarations })
       }
@@ -111,7 +115,10 @@ fn Outline.open(
   spec place = place_of(old @headers, parent, is_in_selector, joiner)
 
   proved require if parent is some(outer) { outer < @headers.size }
-  claim if succeeds { @headers.size == old @headers.size + 1 }
+  claim if succeeds {
+    @headers.size == old @headers.size + 1 and @runs.size <= old @runs.size + 1
+  }
+
   claim fails == (not is_in_selector and block.selectors.any(selector => selector.has(:parent)))
   claim if fails NoParent(orphan) { orphan.source == block.source }
   claim if succeeds {

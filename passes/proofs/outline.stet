@@ -8,10 +8,53 @@ spec fn pending<D: Dialect>(stack: [OpenBlock<D>]) -> [Section<D>] {
   top.inside.sections_in(top.rest, top.source) + pending(stack[..stack.size - 1])
 }
 
+spec fn pending_weight<D: Dialect>(stack: [OpenBlock<D>]) -> Int {
+  claim result >= 0
+
+  top = stack.last() else return 0
+  weight(top.rest) + pending_weight(stack[..stack.size - 1])
+}
+
 spec fn pending_orphans<D: Dialect>(stack: [OpenBlock<D>]) -> [D.Source] {
   top = stack.last() else return []
   (if top.has_selector { [] } else { meaning.orphans_in(top.rest) })
     + pending_orphans(stack[..stack.size - 1])
+}
+
+// What's left to do once a nested block has been opened.
+proof fn opening_moves_on<D: Dialect>(
+  below: [OpenBlock<D>],
+  current: OpenBlock<D>,
+  block: Block<D>,
+  inner: OpenBlock<D>,
+) {
+  spec before = below + [current]
+  spec after = below + [OpenBlock { ..current, rest: current.rest[1..] }] + [inner]
+
+  require current.rest.first() is some(:block(first)) and identical(first, block)
+  require identical(inner.rest, block.items), identical(inner.source, block.source)
+  require identical(inner.inside, current.inside.inside(block))
+  require inner.has_selector == (current.has_selector or not block.selectors.is_empty())
+  require current.has_selector or not block.selectors.any(selector => selector.has(:parent))
+
+  claim identical(pending(before), inner.inside.bare_section(block) + pending(after))
+  claim pending_orphans(after) == pending_orphans(before)
+  claim pending_weight(after) == pending_weight(before) - 2
+}
+
+// What's left to do once the leading declarations have been taken.
+proof fn a_run_moves_on<D: Dialect>(below: [OpenBlock<D>], current: OpenBlock<D>) {
+  spec declarations = meaning.leading_declarations(current.rest, current.source)
+  spec after = OpenBlock { ..current, rest: current.rest[declarations.size..] }
+  spec run = Section<D> { scope: current.inside.scope, declarations }
+
+  require current.rest.first() is some(:declaration(_))
+
+  claim identical(pending(below + [current]), [run] + pending(below + [after]))
+  claim pending_orphans(below + [after]) == pending_orphans(below + [current])
+  claim pending_weight(below + [after]) < pending_weight(below + [current])
+
+  declarations_are_not_orphans(current.rest, current.source)
 }
 
 proof fn declarations_are_not_orphans<D: Dialect>(items: [Item<D>], source: D.Source) {
