@@ -8,6 +8,6 @@
 1. The declaration that I wrote last wins, even if it follows a nested block.
 2. A declaration applies to every combination of the selectors and conditions around it, and to nothing else.
 3. A combination is dropped if it's contradictory, and only then.
-4. Merging never changes what wins: no declaration passes another that sets the same property.
+4. Merging never changes what wins: no declaration passes another that sets the same property. And it loses no declaration, even one that sets nothing.
 5. Every declaration that comes out names the block that I wrote it in.
 6. I never get more than my limit. An expansion over it is refused before it's built, and one that fits isn't refused for its size.

@@ -79,23 +79,32 @@ An expansion fails with `TooLarge { size, limit }` if it's over the limit, and w
 
 ## What it does
 
-- **Selectors.** A flat rule has one selector. Each `:parent` picks an alternative for itself, so `a, b { & + & {…} }` makes four rules. A nested selector with no `:parent` goes after its parent and the dialect's `joiner`, which is empty by default. A block with no selectors keeps its parent's, and outside every selector, a rule's selector is empty.
-- **Conditions.** A block's `[[p, q], [r]]` means "p and q, or else r". A flat rule has one list, all of which must hold, with the outermost first and repeats left out. It's dropped if `is_contradictory` says so of that list and its selector.
+- **Selectors.** A flat rule has one selector. Each `:parent` picks an alternative for itself, so `a, b { & + & {…} }` makes four rules. A nested selector with no `:parent` goes after its parent and the dialect's `joiner`, which is empty by default. So does an empty one. A block with no selectors keeps its parent's, and outside every selector, a rule's selector is empty.
+- **Conditions.** A block's `[[p, q], [r]]` means "p and q, or else r", and an empty list among them always holds. A flat rule has one list, all of which must hold, with the outermost first and repeats left out. It's dropped if `is_contradictory` says so of that list and its selector.
 - **Order.** Declarations that follow a nested block start a new rule, after that block's rules.
-- **Merging.** A rule moves up into the nearest earlier one with the same selector and the same conditions in the same order, unless a rule between them sets a property that would move. Overridden declarations are kept, since they may be fallbacks.
-- **Size.** Each rule counts 1, plus 1 for each of its conditions, selector parts and declarations, before anything is dropped or merged. A block with no declarations of its own counts as if it made empty rules. Time and memory are linear in that size and the input's, and blocks can nest to any depth. A million small rules have a size of 4 million, and take about half a second and 350 MB.
+- **Merging.** A rule moves up into the nearest earlier one with the same selector and the same conditions in the same order, unless a rule between them sets a property that would move. Overridden declarations are kept, since they may be fallbacks. One that sets no property, such as a comment, moves with its rule and is in nothing's way.
+- **Size.** Each rule counts 1, plus 1 for each of its conditions, selector parts and declarations, before anything is dropped or merged, and before repeated conditions are left out. A block with no declarations of its own counts as if it made empty rules. Time and memory are linear in that size and the input's, and blocks can nest to any depth. A million small rules have a size of 4 million, and take about half a second and 350 MB.
 
 ## What's proved
 
-These hold for any dialect whose functions return:
+These hold for any dialect whose functions return. [meaning.stet](meaning.stet) says what nested blocks stand for, in definitions that share no code with the package.
 
-- Merging never changes what wins. For each property, the declarations that set it stay in the same order, with the same conditions, selectors and sources. This trusts your `properties` to list all that a declaration sets.
-- The rules that come out are never larger than the limit.
-- Blocks that `expanded_size` can count are refused exactly when that count is over the limit.
-- No rule comes out that your dialect calls contradictory.
+- **`expand` returns exactly the rules that the blocks stand for.** Each declaration gets every combination of the selectors and conditions around it and no other, in its written order, with the source of its block. A combination is dropped if your dialect calls it contradictory, and only then.
+- **Merging never changes what wins.** For each property, the declarations that set it stay in the same order, with the same conditions, selectors and sources.
+- **Merging loses nothing.** Each selector, under each list of conditions, keeps the same declarations in the same order, even those that set no property.
+- **Rules merge when they can.** Two with the same selector and conditions are only left apart if a rule between them sets a property of the later one. `rule.sources()` lists each of a rule's sources once.
+- **The last declaration that applies wins.** Whichever conditions hold and selectors match, the flat rules give a property to the same declaration as reading the nested blocks does ([proved.stet](proved.stet)).
+- **`expanded_size` is the size of the blocks as they were written,** as described above, or the largest Int if that doesn't fit. The rules that come out are never larger than the limit, and nothing is multiplied out until the size is known to be within it.
+- **There are just two refusals.** You get `NoParent`, for the first such block, exactly when a selector refers to a parent that it doesn't have. Otherwise you get `TooLarge` exactly when the size is over the limit.
+- **The package's own code ends,** and has no index out of range and no overflow.
+
+The proofs stop at your dialect. They trust `properties` to list all that a declaration sets, and `is_contradictory` not to rule out something that can apply. The reading of nested blocks in proved.stet takes its selectors from meaning.stet, so it's a second opinion on order, conditions, dropping and merging, but not on how parents are substituted.
 
 ## What's only tested
 
-Generated blocks are compared with plain models, and with an engine that reads the nested blocks directly. That covers substituting parents, lifting conditions, keeping every combination that isn't contradictory, the order and sources of declarations before merging, that rules do merge when they can, and that `expanded_size` counts no more than it should.
+- That meaning.stet says what this page does. Examples cover each point above, and generated blocks and dialects are compared with plain models that are written apart from it.
+- The order of merged rules that don't compete for a property, the order of `rule.sources()`, and the failures' messages.
+- Time and depth. test/large.stet runs a million rules, and blocks that are nested 200,000 deep. Memory was only measured by hand, and a limit that's too generous can still use it up.
+- That a program which adds the package is told of no unproved guard or loop, and can be released (test/importer.sh). That release repeats a few seconds of the package's proofs, for your types.
 
-Examples cover `NoParent`, and that a refusal comes before anything is built. test/large.stet runs a million rules, and blocks that are nested 200,000 deep. A few internal indexes are checked at run time.
+No rule rests on a check at run time.
