@@ -30,6 +30,7 @@ pub fn merge<D: Dialect>(dialect: D, take rules: List<Rule<D>>) -> List<Rule<D>>
 
   var merger = Merger<D> { rules: [], last_with_target: Map(), last_setter: Map() }
   for at, rule in take rules {
+    // This is the condition of the claims on `add`.
     invariant merger.is_indexed(dialect)
     invariant total_size(merger.rules) <= total_size((old rules)[..at])
     invariant every property: D.Property {

@@ -136,10 +136,6 @@ fn Outline.open(
     conditions: if block.conditions.is_empty() { [[]] } else { block.conditions },
   })
 
-  prove every at in 0..old @headers.size {
-    identical(scope_of(@headers, at), scope_of(old @headers, at))
-  }
-
   header = @headers.size - 1
   proof pairs_with_nothing(place.scope.conditions)
   proof if block.selectors.is_empty() {
