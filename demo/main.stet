@@ -2,13 +2,13 @@
 
 import unnest { Block, Dialect, Rule }
 
-type Method = get | post | delete
-type Condition = method(Method) | signed_in
-data Setting { name: Text, value: Text }
+pub type Method = get | post | delete
+pub type Condition = method(Method) | signed_in
+pub data Setting { name: Text, value: Text }
 
-data Routes {}
+pub data Routes {}
 
-Routes is Dialect {
+pub Routes is Dialect {
   Part = Text  // A segment of a path.
   Condition = Condition
   Declaration = Setting
