@@ -98,7 +98,7 @@ These hold for any dialect whose functions return. [meaning.stet](meaning.stet) 
 - **There are just two refusals.** You get `NoParent`, for the first such block, exactly when a selector refers to a parent that it doesn't have. Otherwise you get `TooLarge` exactly when the size is over the limit.
 - **The package's own code ends,** and has no index out of range and no overflow.
 
-The proofs stop at your dialect. They trust `properties` to list all that a declaration sets, and `is_contradictory` not to rule out something that can apply. The reading of nested blocks in proved.stet takes its selectors from meaning.stet, so it's a second opinion on order, conditions, dropping and merging, but not on how parents are substituted.
+The proofs stop at your dialect. They trust `properties` to list all that a declaration sets, and `is_contradictory` not to rule out something that can apply. [demo/proved.stet](demo/proved.stet) proves the second of the demo's dialect, for every request. The reading of nested blocks in proved.stet takes its selectors from meaning.stet, so it's a second opinion on order, conditions, dropping and merging, but not on how parents are substituted.
 
 ## What's only tested
 

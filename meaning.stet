@@ -203,6 +203,7 @@ pub spec fn kept<D: Dialect>(dialect: D, combinations: [Combination<D>]) -> [Com
 pub spec fn without_repeats<T: Key>(items: [T]) -> [T] {
   claim result.size <= items.size
   claim every item: T { result.has(item) == items.has(item) }
+  claim result.all_distinct(item => item)
 
   last = items.last() else return []
   earlier = without_repeats(items[..items.size - 1])

@@ -51,11 +51,14 @@ pub proof fn expanding_keeps_the_winner<D: Dialect>(
   if unnest.expand(dialect, blocks, limit) returns rules { winner_of_rules(dialect, query, rules) }
 }
 
-// The dialect doesn't call anything contradictory that applies here.
+// The dialect doesn't call anything contradictory that applies here. It's never asked about a list
+// that repeats a condition, so it may say what it likes of one.
 pub spec fn Query.is_possible(self, dialect: D) -> Bool {
   every conditions: List<D.Condition> {
     every selector: List<D.Part> {
-      if @applies(conditions, selector) { not dialect.is_contradictory(conditions, selector) }
+      if conditions.all_distinct(each => each) and @applies(conditions, selector) {
+        not dialect.is_contradictory(conditions, selector)
+      }
     }
   }
 }

@@ -38,7 +38,7 @@ pub trait Dialect {
   joiner(self) -> List<Self.Part> uses nothing { [] }
 
   // Whether nothing could meet all of these conditions and match this selector. If so, the rule is
-  // dropped, so return false when in doubt.
+  // dropped, so return false when in doubt. No condition is given twice.
   is_contradictory(self, conditions: [Self.Condition], selector: [Self.Part]) -> Bool uses nothing
 }
 
