@@ -22,7 +22,9 @@ const budget = Limits { memory: 8 << 20 }
 
 fn expect_cheap_refusal(dialect: Words, block: Block<Words>) {
   blocks = [block]
-  expect tasks.isolated(budget, f: () => unnest.flatten(dialect, blocks, 0)) fails TooLarge { .. }
+  size = tasks.isolated(budget, () => unnest.expanded_size(dialect, blocks))
+  limit = min(size - 1, 1 << 56)
+  expect tasks.isolated(budget, () => unnest.flatten(dialect, blocks, limit)) fails TooLarge { .. }
 }
 
 test "a long joiner isn't copied to each selector before a refusal" {
@@ -34,4 +36,52 @@ test "a long joiner isn't copied to each selector before a refusal" {
 test "a long source isn't copied to each declaration before a refusal" {
   items = List.filled(1000, Item<Words>.declaration("x"))
   expect_cheap_refusal(Words {}, Block { source: "s".repeat(50_000), items })
+}
+
+// The ways that an input can be large. Each adds to the input, and only expanding multiplies them.
+type Extreme =
+  | long_joiner
+  | long_source
+  | long_part
+  | long_condition
+  | long_declaration
+  | many_selectors
+  | many_references
+  | many_conditions
+  | many_declarations
+  | many_runs
+  | deep
+
+fn stretch(edit dialect: Words, edit block: Block<Words>, extreme: Extreme) {
+  long = "x".repeat(50_000)
+  match extreme {
+    :long_joiner => dialect.between.append(List.filled(1000, " ") + [long])
+    :long_source => block.source = long
+    :long_part => block.selectors.push([:part(long)])
+    :long_condition => block.conditions.push([long])
+    :long_declaration => block.items.push(:declaration(long))
+    :many_selectors => block.selectors.grow_by(1000, [:part("a")])
+    :many_references => block.selectors.push(List.filled(1000, Piece<Text>.parent))
+    :many_conditions => block.conditions.grow_by(1000, ["p"])
+    :many_declarations => block.items.grow_by(1000, :declaration("x"))
+    :many_runs => for _ in 0..500 { block.items.extend([:declaration("x"), :block(around([]))]) }
+    :deep => for _ in 0..500 {
+      block.items = [:block(around(replace(edit block.items, [])))]
+    }
+  }
+}
+
+fn around(take items: List<Item<Words>>) -> Block<Words> {
+  Block { source: "", selectors: [[:part("a")]], items }
+}
+
+test "counting and refusing take little memory, in whichever two ways the input is large" {
+  var dialect = Words {}, inner = around([:declaration("x")])
+  stretch(edit dialect, edit inner, each(Extreme.all))
+
+  // The second is either in the same block, or in the one around it.
+  var block = if each(true, false) { inner } else { around([:block(inner)]) }
+  stretch(edit dialect, edit block, each(Extreme.all))
+
+  expect_cheap_refusal(dialect, around([:block(block)]))
 }
