@@ -105,11 +105,6 @@ pub spec fn substituted<Part>(selector: [Piece<Part>], parents: [[Part]]) -> [[P
   }
 }
 
-pub spec fn all_substituted<Part>(selectors: [List<Piece<Part>>], parents: [[Part]]) -> [[Part]] {
-  last = selectors.last() else return []
-  all_substituted(selectors[..selectors.size - 1], parents) + substituted(last, parents)
-}
-
 // Declarations that follow each other in one block, and all that they apply to.
 pub spec data Section<D: Dialect> { scope: Scope<D>, declarations: [Traced<D>] }
 

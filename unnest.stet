@@ -151,7 +151,8 @@ pub fn expand<D: Dialect>(dialect: D, blocks: [Block<D>], limit: Size) -> List<R
     refusal.size == min(meaning.size(dialect, blocks), Int.max_value()) and refusal.limit == limit
   }
 
-  outline = Outline.of(dialect, blocks)
+  joiner = dialect.joiner()
+  outline = Outline.of(blocks, joiner)
   size = counting.size(outline)
   if size > limit { fail TooLarge { size, limit } }
   expansion.rules(dialect, outline, proof_only(limit))
@@ -186,7 +187,7 @@ pub fn expanded_size<D: Dialect>(dialect: D, blocks: [Block<D>]) -> Int fails No
   claim succeeds == meaning.orphans(blocks).is_empty()
   claim if fails NoParent(orphan) { meaning.orphans(blocks).first() == orphan.source }
 
-  counting.size(Outline.of(dialect, blocks))
+  counting.size(Outline.of(blocks, dialect.joiner()))
 }
 
 // The claims above are written in terms of these definitions, which are never compiled.

@@ -1,6 +1,6 @@
 // Multiplies out alternatives. Each alternative is a list, of a selector's parts or of conditions.
 
-import ../meaning { all_substituted, pairs, substituted }
+import ../meaning { pairs, substituted }
 import ../unnest { Piece }
 
 // Returns each of the heads followed by each of the tails.
@@ -27,21 +27,33 @@ fn extend_each<T: Copy + Owned>(edit heads: List<List<T>>, tail: [T]) {
   for at in 0..heads.size { heads[at].extend(tail) }
 }
 
-// Returns all the ways to replace the selectors' parent references. Each reference picks one of the
-// parents for itself.
-pub fn substitute<Part: Copy + Owned>(
+// Returns all that the selectors stand for. If there's a joiner, one that doesn't refer to its
+// parent follows it, after the joiner.
+pub fn resolve<Part: Equal + Copy + Owned>(
   selectors: [List<Piece<Part>>],
   parents: [List<Part>],
+  joiner: [Part]?,
 ) -> List<List<Part>> {
-  claim identical(result, all_substituted(selectors, parents))
+  claim identical(result, all_resolved(selectors, parents, joiner))
 
   var all = List<List<Part>>()
-  for selector in selectors { all.append(substitute_one(selector, parents)) }
+  for selector in selectors {
+    own = substitute(selector, parents)
+    if joiner is some(parts) and not selector.has(:parent) {
+      var heads = copy parents
+      extend_each(edit heads, parts)
+      all.append(product(heads, own))
+    } else {
+      all.append(own)
+    }
+  }
 
   all
 }
 
-fn substitute_one<Part: Copy + Owned>(
+// Returns all the ways to replace a selector's parent references. Each reference picks one of the
+// parents for itself.
+fn substitute<Part: Copy + Owned>(
   selector: [Piece<Part>],
   parents: [List<Part>],
 ) -> List<List<Part>> {
@@ -56,4 +68,19 @@ fn substitute_one<Part: Copy + Owned>(
   }
 
   heads
+}
+
+pub spec fn all_resolved<Part: Equal>(
+  selectors: [List<Piece<Part>>],
+  parents: [[Part]],
+  joiner: [Part]?,
+) -> [[Part]] {
+  last = selectors.last() else return []
+  own = substituted(last, parents)
+  all_resolved(selectors[..selectors.size - 1], parents, joiner)
+    + if joiner is some(parts) and not last.has(:parent) {
+      pairs(pairs(parents, [parts]), own)
+    } else {
+      own
+    }
 }

@@ -63,7 +63,7 @@ fn ScopeTally.enter<D: Dialect>(self, header: Header<D>) -> ScopeTally {
 
   ScopeTally {
     conditions: @conditions.product(tally_conditions(header.conditions)),
-    selectors: tally_selectors(header.selectors, @selectors),
+    selectors: tally_selectors(header.selectors, @selectors, header.joiner),
   }
 }
 
@@ -76,15 +76,34 @@ fn tally_conditions<Condition>(alternatives: [List<Condition>]) -> Tally {
   all
 }
 
-fn tally_selectors<Part>(selectors: [List<Piece<Part>>], parents: Tally) -> Tally {
+fn tally_selectors<Part: Equal>(
+  selectors: [List<Piece<Part>>],
+  parents: Tally,
+  joiner: [Part]?,
+) -> Tally {
   claim every exact: Extent {
-    if parents.counts(exact) { result.counts(extents.of_selectors(selectors, exact)) }
+    if parents.counts(exact) {
+      result.counts(extents.of_selectors(selectors, exact, joiner))
+    }
   }
 
   var all = Tally { alternatives: 0, items: 0 }
-  for selector in selectors { all = all.union(tally_selector(selector, parents)) }
+  for selector in selectors { all = all.union(tally_resolved(selector, parents, joiner)) }
 
   all
+}
+
+fn tally_resolved<Part: Equal>(selector: [Piece<Part>], parents: Tally, joiner: [Part]?) -> Tally {
+  claim every exact: Extent {
+    if parents.counts(exact) { result.counts(extents.of_resolved(selector, exact, joiner)) }
+  }
+
+  own = tally_selector(selector, parents)
+  if joiner is some(parts) and not selector.has(:parent) {
+    parents.product(Tally.single(parts.size)).product(own)
+  } else {
+    own
+  }
 }
 
 fn tally_selector<Part>(selector: [Piece<Part>], parents: Tally) -> Tally {

@@ -30,7 +30,9 @@ pub fn rules<D: Dialect>(dialect: D, outline: Outline<D>, limit: ProofOnly<Size>
       continue
     }
 
-    flat.append(scopes[run.header].rules(dialect, run.declarations))
+    declarations =
+      run.declarations.map(declaration => Traced<D> { declaration, source: run.source })
+    flat.append(scopes[run.header].rules(dialect, declarations))
   }
 
   prove total_size(flat) == size_of(as_combinations(flat))
@@ -56,7 +58,7 @@ fn Scope.enter(self, header: Header<D>) -> Scope<D> {
 
   Scope {
     conditions: alternatives.product(@conditions, header.conditions),
-    selectors: alternatives.substitute(header.selectors, @selectors),
+    selectors: alternatives.resolve(header.selectors, @selectors, header.joiner),
   }
 }
 

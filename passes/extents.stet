@@ -1,10 +1,9 @@
 // The exact size of an expansion, in numbers that can't overflow. It's only here for proofs:
 // counting is proved to follow these sums, and the lemmas show that they measure the real lists.
 
-import ../meaning {
-  Combination, Scope, Section, all_substituted, pairs, prefixed, size_of, substituted,
-}
+import ../meaning { Combination, Scope, Section, pairs, prefixed, size_of, substituted }
 import ../unnest { Dialect, Piece, Traced }
+import ./alternatives { all_resolved }
 import ./outline { Header }
 
 // How many alternatives there are, and how many items they have between them.
@@ -37,9 +36,27 @@ pub spec fn of_selector<Part>(selector: [Piece<Part>], parents: Extent) -> Exten
   heads.product(if last is :parent { parents } else { Extent.single(1) })
 }
 
-pub spec fn of_selectors<Part>(selectors: [List<Piece<Part>>], parents: Extent) -> Extent {
+pub spec fn of_resolved<Part: Equal>(
+  selector: [Piece<Part>],
+  parents: Extent,
+  joiner: [Part]?,
+) -> Extent {
+  own = of_selector(selector, parents)
+  if joiner is some(parts) and not selector.has(:parent) {
+    parents.product(Extent.single(parts.size)).product(own)
+  } else {
+    own
+  }
+}
+
+pub spec fn of_selectors<Part: Equal>(
+  selectors: [List<Piece<Part>>],
+  parents: Extent,
+  joiner: [Part]?,
+) -> Extent {
   last = selectors.last() else return Extent { alternatives: 0, items: 0 }
-  of_selectors(selectors[..selectors.size - 1], parents).union(of_selector(last, parents))
+  earlier = of_selectors(selectors[..selectors.size - 1], parents, joiner)
+  earlier.union(of_resolved(last, parents, joiner))
 }
 
 pub spec data ScopeExtent { conditions: Extent, selectors: Extent }
@@ -51,7 +68,7 @@ pub spec fn ScopeExtent.of<D: Dialect>(scope: Scope<D>) -> ScopeExtent {
 pub spec fn ScopeExtent.enter<D: Dialect>(self, header: Header<D>) -> ScopeExtent {
   ScopeExtent {
     conditions: @conditions.product(Extent.of(header.conditions)),
-    selectors: of_selectors(header.selectors, @selectors),
+    selectors: of_selectors(header.selectors, @selectors, header.joiner),
   }
 }
 
@@ -66,7 +83,7 @@ pub proof fn measures_scope<D: Dialect>(outer: Scope<D>, header: Header<D>) {
   claim ScopeExtent.of(header.scope_in(outer)) == ScopeExtent.of(outer).enter(header)
 
   measures_pairs(outer.conditions, header.conditions)
-  measures_selectors(header.selectors, outer.selectors)
+  measures_selectors(header.selectors, outer.selectors, header.joiner)
 }
 
 pub proof fn measures_section<D: Dialect>(section: Section<D>) {
@@ -94,13 +111,21 @@ proof fn measures_row<D: Dialect>(
     == selectors.size * (1 + conditions.size + declarations.size) + Extent.of(selectors).items
 }
 
-proof fn measures_selectors<Part>(selectors: [List<Piece<Part>>], parents: [[Part]]) {
-  claim Extent.of(all_substituted(selectors, parents))
-    == of_selectors(selectors, Extent.of(parents))
+proof fn measures_selectors<Part: Equal>(
+  selectors: [List<Piece<Part>>],
+  parents: [[Part]],
+  joiner: [Part]?,
+) {
+  claim Extent.of(all_resolved(selectors, parents, joiner))
+    == of_selectors(selectors, Extent.of(parents), joiner)
 
   if selectors.last() is some(last) {
-    measures_selectors(selectors[..selectors.size - 1], parents)
+    measures_selectors(selectors[..selectors.size - 1], parents, joiner)
     measures_selector(last, parents)
+    if joiner is some(parts) {
+      measures_pairs(parents, [parts])
+      measures_pairs(pairs(parents, [parts]), substituted(last, parents))
+    }
   }
 }
 

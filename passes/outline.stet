@@ -1,12 +1,14 @@
 // Lays a tree of blocks out in lists, so that the later passes are plain loops. Nothing recurses,
 // so blocks can nest to any depth.
+//
+// This comes before the limit is checked, so it mustn't copy anything more than once. That's why an
+// outline only borrows the joiner and the sources.
 
 part proofs/outline
 
-import ../meaning {
-  Place, Scope, Section, all_substituted, pairs, substituted, top_place, top_scope, weight,
-}
+import ../meaning { Place, Scope, Section, pairs, top_place, top_scope, weight }
 import ../unnest { Block, Dialect, Item, NoParent, Piece, Traced }
+import ./alternatives { all_resolved }
 
 pub type Outline<D: Dialect> {
   // One for each block, in the order that they open.
@@ -19,39 +21,43 @@ pub type Outline<D: Dialect> {
   }
   claim every run in @runs { run.header < @headers.size }
 
-// What a block applies to, with nothing left implicit: it has at least one selector and one list of
-// conditions, and each selector says where its parent goes.
+// What a block applies to. It has at least one selector and one list of conditions.
 pub data Header<D: Dialect> {
   // The position of the enclosing block's header.
   parent: Size?,
   selectors: List<List<Piece<D.Part>>>,
+  // What joins the parent to a selector that doesn't refer to it, or none outside every selector.
+  joiner: [D.Part]?,
   conditions: List<List<D.Condition>>,
 }
 
 // Declarations that follow each other in one block, with no nested block between them. A block
 // with no declarations has one empty run, since it's still multiplied out and has to be counted.
-pub data Run<D: Dialect> { header: Size, declarations: List<Traced<D>> }
+pub data Run<D: Dialect> {
+  header: Size,
+  source: read D.Source,
+  declarations: List<read D.Declaration>,
+}
 
 // A block that has been opened, and the items that it has left.
 type OpenBlock<D: Dialect> {
   header: Size,
-  source: D.Source,
+  source: read D.Source,
   // Whether this block or one around it has a selector.
   has_selector: Bool,
   rest: [Item<D>],
   inside: ProofOnly<Place<D>>,
 }
 
-pub fn Outline.of(dialect: D, blocks: [Block<D>]) -> Outline<D> {
+pub fn Outline.of(blocks: [Block<D>], joiner: [D.Part]) -> Outline<D> {
   claim if succeeds {
-    identical(result.sections(), meaning.sections(blocks, dialect.joiner()))
+    identical(result.sections(), meaning.sections(blocks, joiner))
   }
 
   claim succeeds == meaning.orphans(blocks).is_empty()
   claim if fails NoParent(orphan) { meaning.orphans(blocks).first() == orphan.source }
 
   var outline = Outline<D> { headers: [], runs: [] }
-  joiner = dialect.joiner()
   for at, block in blocks {
     // The blocks so far are laid out, and had no orphan.
     invariant identical(outline.sections(), meaning.sections(blocks[..at], joiner))
@@ -64,6 +70,8 @@ pub fn Outline.of(dialect: D, blocks: [Block<D>]) -> Outline<D> {
 }
 
 fn Outline.add_tree(edit self, root: Block<D>, joiner: [D.Part]) {
+  from root, joiner
+
   spec whole = (old self).sections() + top_place<D>(joiner).sections(root)
 
   claim if succeeds { identical(@sections(), whole) }
@@ -94,11 +102,11 @@ fn Outline.add_tree(edit self, root: Block<D>, joiner: [D.Part]) {
         stack.push(inner)
       }
       :declaration(_) => {
-        declarations = leading_declarations(current.rest, current.source)
+        run = current.leading_run()
 
         proof a_run_moves_on(stack, current)
-        stack.push(OpenBlock { ..current, rest: current.rest[declarations.size..] })
-        @runs.push(Run { header: current.header, declarations })
+        stack.push(OpenBlock { ..current, rest: current.rest[run.declarations.size..] })
+        @runs.push(run)
       }
     }
   }
@@ -106,13 +114,13 @@ fn Outline.add_tree(edit self, root: Block<D>, joiner: [D.Part]) {
 
 fn Outline.open(
   edit self,
-  block: Block<D>,
+  take block: read Block<D>,
   parent: Size?,
   is_in_selector: Bool,
-  joiner: [D.Part],
+  take joiner: [D.Part],
 ) -> OpenBlock<D> {
   from block
-  spec place = place_of(old @headers, parent, is_in_selector, joiner)
+  spec place = place_of(old @headers, parent, is_in_selector, old joiner)
 
   proved require if parent is some(outer) { outer < @headers.size }
   claim if succeeds {
@@ -130,22 +138,29 @@ fn Outline.open(
       }
   }
 
+  if not is_in_selector and block.selectors.any(selector => selector.has(:parent)) {
+    fail NoParent { source: block.source }
+  }
+
   @headers.push(Header {
     parent,
-    selectors: explicit_selectors(block, is_in_selector, joiner),
+    selectors: if block.selectors.is_empty() { [[:parent]] } else { block.selectors },
+    joiner: if is_in_selector { joiner } else { none },
     conditions: if block.conditions.is_empty() { [[]] } else { block.conditions },
   })
 
   header = @headers.size - 1
   proof pairs_with_nothing(place.scope.conditions)
   proof if block.selectors.is_empty() {
-    parent_alone(place.scope.selectors)
+    parent_alone(place.scope.selectors, @headers[header].joiner)
   } else {
-    explicit_is_resolved(place, block.selectors, @headers[header].selectors)
+    resolves_as_written(place, block.selectors, @headers[header].joiner)
   }
 
   prove identical(scope_of(@headers, header), place.inside(block).scope)
-  if block.items.all(item => item is :block(_)) { @runs.push(Run { header, declarations: [] }) }
+  if block.items.all(item => item is :block(_)) {
+    @runs.push(Run { header, source: block.source, declarations: [] })
+  }
 
   OpenBlock {
     header,
@@ -156,73 +171,33 @@ fn Outline.open(
   }
 }
 
-fn explicit_selectors<D: Dialect>(
-  block: Block<D>,
-  is_in_selector: Bool,
-  joiner: [D.Part],
-) -> List<List<Piece<D.Part>>> {
-  claim if succeeds {
-    if block.selectors.is_empty() {
-      result == [[:parent]]
-    } else {
-      are_explicit(block.selectors, result, is_in_selector, joiner)
-    }
-  }
+// The declarations that come before the next nested block.
+fn OpenBlock.leading_run(self) -> Run<D> {
+  claim identical(result.traced(), meaning.leading_declarations(@rest, @source))
+  claim result.header == @header and result.declarations.size <= @rest.size
+  claim if @rest.first() is some(:declaration(_)) { result.declarations.size > 0 }
 
-  if block.selectors.is_empty() { return [[:parent]] }
-  if is_in_selector {
-    return block.selectors.map(selector => with_parent(selector, joiner))
-  }
-
-  if block.selectors.any(selector => selector.has(:parent)) {
-    fail NoParent { source: block.source }
-  }
-
-  block.selectors
-}
-
-fn with_parent<Part: Equal + Copy>(selector: [Piece<Part>], joiner: [Part]) -> List<Piece<Part>> {
-  claim if selector.has(:parent) {
-    identical(result, selector)
-  } else {
-    is_joined(selector, result, joiner)
-  }
-
-  var pieces = List<Piece<Part>>()
-  if not selector.has(:parent) {
-    pieces.push(:parent)
-    for part in joiner { pieces.push(:part(part)) }
-  }
-
-  pieces.extend(selector)
-  pieces
-}
-
-fn leading_declarations<D: Dialect>(items: [Item<D>], source: D.Source) -> List<Traced<D>> {
-  claim identical(result, meaning.leading_declarations(items, source))
-  claim result.size <= items.size
-  claim if items.first() is some(:declaration(_)) { result.size > 0 }
-
-  var declarations = List<Traced<D>>()
-  for at, item in items {
+  var run = Run<D> { header: @header, source: @source, declarations: [] }
+  for at, item in @rest {
     invariant identical(
-      declarations + meaning.leading_declarations(items[at..], source),
-      meaning.leading_declarations(items, source),
+      run.traced() + meaning.leading_declarations(@rest[at..], @source),
+      meaning.leading_declarations(@rest, @source),
     )
 
     :declaration(declaration) = item else break
-    declarations.push(Traced { declaration, source })
+    run.declarations.push(declaration)
   }
 
-  declarations
+  run
+}
+
+pub spec fn Run.traced(self) -> [Traced<D>] {
+  @declarations.map(declaration => Traced<D> { declaration, source: @source })
 }
 
 // What an outline stands for.
 pub spec fn Outline.sections(self) -> [Section<D>] {
-  @runs.map(run => Section {
-    scope: scope_of(@headers, run.header),
-    declarations: run.declarations,
-  })
+  @runs.map(run => Section { scope: scope_of(@headers, run.header), declarations: run.traced() })
 }
 
 // The scope of the header at a position, or the top scope if there's no such header.
@@ -242,6 +217,6 @@ pub spec fn scope_of<D: Dialect>(headers: [Header<D>], at: Int) -> Scope<D> {
 pub spec fn Header.scope_in(self, outer: Scope<D>) -> Scope<D> {
   Scope {
     conditions: pairs(outer.conditions, @conditions),
-    selectors: all_substituted(@selectors, outer.selectors),
+    selectors: all_resolved(@selectors, outer.selectors, @joiner),
   }
 }

@@ -78,101 +78,23 @@ spec fn place_of<D: Dialect>(
   Place { scope, is_in_selector, joiner }
 }
 
-// `explicit` is a parent reference, the joiner and then the selector.
-spec fn is_joined<Part>(selector: [Piece<Part>], explicit: [Piece<Part>], joiner: [Part]) -> Bool {
-  explicit.size == 1 + joiner.size + selector.size
-    and explicit[0] is :parent
-    and (every at, part in joiner { explicit[1 + at] is :part(same) and identical(same, part) })
-    and identical(explicit[1 + joiner.size..], selector)
-}
-
-spec fn are_explicit<Part: Equal>(
-  selectors: [List<Piece<Part>>],
-  explicit: [List<Piece<Part>>],
-  is_in_selector: Bool,
-  joiner: [Part],
-) -> Bool {
-  explicit.size == selectors.size and every at, selector in selectors {
-    if is_in_selector and not selector.has(:parent) {
-      is_joined(selector, explicit[at], joiner)
-    } else {
-      identical(explicit[at], selector)
-    }
-  }
-}
-
-proof fn explicit_is_resolved<D: Dialect>(
+proof fn resolves_as_written<D: Dialect>(
   place: Place<D>,
   selectors: [List<Piece<D.Part>>],
-  explicit: [List<Piece<D.Part>>],
+  joiner: [D.Part]?,
 ) {
-  require are_explicit(selectors, explicit, place.is_in_selector, place.joiner)
-  claim identical(all_substituted(explicit, place.scope.selectors), place.resolved(selectors))
+  require identical(joiner, if place.is_in_selector { some(place.joiner) } else { none })
+  claim identical(all_resolved(selectors, place.scope.selectors, joiner), place.resolved(selectors))
 
-  last = selectors.size - 1
-  if last >= 0 {
-    explicit_is_resolved(place, selectors[..last], explicit[..last])
-    if place.is_in_selector and not selectors[last].has(:parent) {
-      joined_follows_parent(selectors[last], explicit[last], place.joiner, place.scope.selectors)
-    }
+  if selectors.size > 0 {
+    resolves_as_written(place, selectors[..selectors.size - 1], joiner)
   }
 }
 
-proof fn joined_follows_parent<Part>(
-  selector: [Piece<Part>],
-  explicit: [Piece<Part>],
-  joiner: [Part],
-  parents: [[Part]],
-) {
-  require is_joined(selector, explicit, joiner)
-  decreases explicit.size
-  claim identical(
-    substituted(explicit, parents),
-    pairs(pairs(parents, [joiner]), substituted(selector, parents)),
-  )
-
-  shorter = explicit[..explicit.size - 1]
-  if selector.last() is some(piece) {
-    rest = selector[..selector.size - 1]
-    joined_follows_parent(rest, shorter, joiner, parents)
-    if piece is :part(part) {
-      pairs_associate(pairs(parents, [joiner]), substituted(rest, parents), [[part]])
-    } else {
-      pairs_associate(pairs(parents, [joiner]), substituted(rest, parents), parents)
-    }
-  } else {
-    pairs_with_nothing(pairs(parents, [joiner]))
-    if joiner.last() is some(part) {
-      rest = joiner[..joiner.size - 1]
-      joined_follows_parent(selector, shorter, rest, parents)
-      pairs_with_nothing(pairs(parents, [rest]))
-      pairs_associate(parents, [rest], [[part]])
-    }
-  }
-}
-
-proof fn parent_alone<Part>(parents: [[Part]]) {
-  claim identical(all_substituted([[Piece<Part>.parent]], parents), parents)
+proof fn parent_alone<Part: Equal>(parents: [[Part]], joiner: [Part]?) {
+  claim identical(all_resolved([[Piece<Part>.parent]], parents, joiner), parents)
 }
 
 proof fn pairs_with_nothing<T>(lists: [[T]]) {
   claim identical(pairs(lists, [[]]), lists), identical(pairs([[]], lists), lists)
-}
-
-proof fn pairs_associate<T>(a: [[T]], b: [[T]], c: [[T]]) {
-  claim identical(pairs(pairs(a, b), c), pairs(a, pairs(b, c)))
-
-  if a.last() is some(head) {
-    pairs_associate(a[..a.size - 1], b, c)
-    pairs_join(pairs(a[..a.size - 1], b), meaning.prefixed(head, b), c)
-    prefix_associates(head, b, c)
-  }
-}
-
-proof fn pairs_join<T>(a: [[T]], b: [[T]], tails: [[T]]) {
-  claim identical(pairs(a + b, tails), pairs(a, tails) + pairs(b, tails))
-}
-
-proof fn prefix_associates<T>(head: [T], b: [[T]], c: [[T]]) {
-  claim identical(pairs(meaning.prefixed(head, b), c), meaning.prefixed(head, pairs(b, c)))
 }
