@@ -12,7 +12,11 @@ Words is Dialect {
   Property = Text
   Source = Text
 
-  fn properties(self, declaration: Text) -> List<Text> { [declaration] }
+  // As in CSS, `all` is a shorthand for hundreds of properties.
+  fn properties(self, declaration: Text) -> List<Text> {
+    if declaration == "all" { List.filled_by(500, n => "property {n}") } else { [declaration] }
+  }
+
   fn joiner(self) -> List<Text> { @between }
   fn is_contradictory(self, _conditions: [Text], _selector: [Text]) -> Bool { false }
 }
@@ -84,4 +88,10 @@ test "counting and refusing take little memory, in whichever two ways the input 
   stretch(edit dialect, edit block, each(Extreme.all))
 
   expect_cheap_refusal(dialect, around([:block(block)]))
+}
+
+test "a rule with many shorthands doesn't hold all their properties at once" {
+  blocks = [around(List.filled(1000, :declaration("all")))]
+  rules = tasks.isolated(budget, () => unnest.flatten(Words {}, blocks, 2000))
+  expect rules is [rule] and rule.declarations.size == 1000
 }
