@@ -95,3 +95,22 @@ test "a rule with many shorthands doesn't hold all their properties at once" {
   rules = tasks.isolated(budget, () => unnest.flatten(Words {}, blocks, 2000))
   expect rules is [rule] and rule.declarations.size == 1000
 }
+
+test "shorthands take little memory, however they're spread over rules and whichever merge" {
+  in_each_rule = each(1, 30, 900)
+  targets = each(1, 2, 900)
+  is_one_block = each(true, false)
+
+  // The rules either come from a block each, or from one block's alternatives.
+  selectors: List<List<Piece<Text>>> =
+    List.filled_by(900 / in_each_rule, n => [:part("{n % targets}")])
+  block = around(List.filled(in_each_rule, :declaration("all")))
+  blocks: List<Block<Words>> = if is_one_block {
+    [Block { ..block, selectors }]
+  } else {
+    selectors.map(selector => Block { ..block, selectors: [selector] })
+  }
+
+  rules = tasks.isolated(budget, () => unnest.flatten(Words {}, blocks, 3000))
+  expect rules.sum(rule => rule.declarations.size) == 900
+}
