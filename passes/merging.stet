@@ -75,12 +75,9 @@ fn Merger.add(edit self, dialect: D, take rule: Rule<D>) {
   }
 
   target = (rule.conditions, rule.selector)
-  properties = rule.declarations.flat_map(traced => dialect.properties(traced.declaration))
-  prove every property: D.Property { properties.has(property) == rule.sets(dialect, property) }
-
-  if @last_with_target.get(target) is some(earlier) and not @is_any_set_after(earlier, properties) {
+  if @last_with_target.get(target) is some(earlier) and not @is_blocked(dialect, rule, earlier) {
+    @record_setter(dialect, rule, earlier)
     @rules[earlier].declarations.append(take rule.declarations)
-    @record_setter(earlier, properties)
     proof if was_indexed {
       prove every property: D.Property {
         identical(
@@ -106,21 +103,59 @@ fn Merger.add(edit self, dialect: D, take rule: Rule<D>) {
       }
     }
   } else {
-    @record_setter(@rules.size, properties)
+    @record_setter(dialect, rule, @rules.size)
     @last_with_target.put(target, @rules.size)
     @rules.push(rule)
   }
 }
 
-fn Merger.is_any_set_after(self, position: Size, properties: [D.Property]) -> Bool {
-  properties.any(property => @last_setter.get(property) is some(setter) and setter > position)
+// Whether a rule after this position sets one of this rule's properties. Neither this function nor
+// the next collects those first, since a long rule may repeat a shorthand that sets hundreds.
+fn Merger.is_blocked(self, dialect: D, rule: Rule<D>, position: Size) -> Bool {
+  claim result == any property: D.Property {
+    rule.sets(dialect, property) and @is_set_after(property, position)
+  }
+
+  rule.declarations.any(traced => {
+    dialect.properties(traced.declaration).any(property => @is_set_after(property, position))
+  })
 }
 
-fn Merger.record_setter(edit self, position: Size, properties: [D.Property]) {
+fn Merger.record_setter(edit self, dialect: D, rule: Rule<D>, position: Size) {
+  claim every property: D.Property {
+    @last_setter.get(property)
+      == if rule.sets(dialect, property) {
+        some(position)
+      } else {
+        (old @last_setter).get(property)
+      }
+  }
+
+  for at, traced in rule.declarations {
+    invariant every property: D.Property {
+      @last_setter.get(property)
+        == if rule.declarations[..at].any(
+          done => dialect.properties(done.declaration).has(property)
+        ) {
+          some(position)
+        } else {
+          (old @last_setter).get(property)
+        }
+    }
+
+    @record_properties(dialect.properties(traced.declaration), position)
+  }
+}
+
+fn Merger.record_properties(edit self, properties: [D.Property], position: Size) {
   claim every property: D.Property {
     @last_setter.get(property)
       == if properties.has(property) { some(position) } else { (old @last_setter).get(property) }
   }
 
   for property in properties { @last_setter[property] = position }
+}
+
+fn Merger.is_set_after(self, property: D.Property, position: Size) -> Bool {
+  @last_setter.get(property) is some(setter) and setter > position
 }
