@@ -83,7 +83,9 @@ An expansion fails with `TooLarge { size, limit }` if it's over the limit, and w
 - **Conditions.** A block's `[[p, q], [r]]` means "p and q, or else r", and an empty list among them always holds. A flat rule has one list, all of which must hold, with the outermost first and repeats left out. It's dropped if `is_contradictory` says so of that list and its selector.
 - **Order.** Declarations that follow a nested block start a new rule, after that block's rules.
 - **Merging.** A rule moves up into the nearest earlier one with the same selector and the same conditions in the same order, unless a rule between them sets a property that would move. Overridden declarations are kept, since they may be fallbacks. One that sets no property, such as a comment, moves with its rule and is in nothing's way.
-- **Size.** Each rule counts 1, plus 1 for each of its conditions, selector parts and declarations, before anything is dropped or merged, and before repeated conditions are left out. A block with no declarations of its own counts as if it made empty rules. Time and memory are linear in that size and the input's, and blocks can nest to any depth. A million small rules have a size of 4 million, and take about half a second and 350 MB.
+- **Size.** Each rule counts 1, plus 1 for each of its conditions, selector parts and declarations, before anything is dropped or merged, and before repeated conditions are left out. A block with no declarations of its own counts as if it made empty rules. Blocks can nest to any depth, but each level counts, so 300 nested selectors with a joiner have a size of about 90,000.
+- **Cost.** Counting, and so refusing, is linear in the input. The rest is linear in the size, apart from your dialect's functions and values. A million small rules have a size of 4 million, and take about half a second and 350 MB.
+- **Long values.** The limit counts values and not their bytes, and each rule gets its own copies. So with the example's dialect and limit, one part of 50 KB can be multiplied to 3 GB. If you don't trust the input, limit the length of each part, condition, declaration and source as you parse it, or keep them in a `Frozen`, whose copies share one value. Merging still reads every part and condition in full.
 
 ## What's proved
 
@@ -94,7 +96,7 @@ These hold for any dialect whose functions return. [meaning.stet](meaning.stet) 
 - **Merging loses nothing.** Each selector, under each list of conditions, keeps the same declarations in the same order, even those that set no property.
 - **Rules merge when they can.** Two with the same selector and conditions are only left apart if a rule between them sets a property of the later one. `rule.sources()` lists each of a rule's sources once.
 - **The last declaration that applies wins.** Whichever conditions hold and selectors match, the flat rules give a property to the same declaration as reading the nested blocks does ([proved.stet](proved.stet)).
-- **`expanded_size` is the size of the blocks as they were written,** as described above, or the largest Int if that doesn't fit. The rules that come out are never larger than the limit, and nothing is multiplied out until the size is known to be within it.
+- **`expanded_size` is the size of the blocks as they were written,** as described above, or the largest Int if that doesn't fit. The rules that come out are never larger than the limit, and the pass that builds them doesn't start until the size is known to be within it.
 - **There are just two refusals.** You get `NoParent`, for the first such block, exactly when a selector refers to a parent that it doesn't have. Otherwise you get `TooLarge` exactly when the size is over the limit.
 - **The package's own code ends,** and has no index out of range and no overflow.
 
@@ -104,7 +106,8 @@ The proofs stop at your dialect. They trust `properties` to list all that a decl
 
 - That meaning.stet says what this page does. Examples cover each point above, and generated blocks and dialects are compared with plain models that are written apart from it.
 - The order of merged rules that don't compete for a property, the order of `rule.sources()`, and the failures' messages.
-- Time and depth. test/large.stet runs a million rules, and blocks that are nested 200,000 deep. Memory was only measured by hand, and a limit that's too generous can still use it up.
+- Time and depth. test/large.stet runs a million rules, and blocks that are nested 200,000 deep. Their memory was only measured by hand, and a limit that's too generous can still use it up.
+- That counting and refusing take little memory, and that shorthands and `Frozen` values aren't multiplied (tests/memory.tests).
 - That a program which adds the package is told of no unproved guard or loop, and can be released (test/importer.sh). That release repeats a few seconds of the package's proofs, for your types.
 
 No rule rests on a check at run time.

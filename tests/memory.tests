@@ -114,3 +114,31 @@ test "shorthands take little memory, however they're spread over rules and which
   rules = tasks.isolated(budget, () => unnest.flatten(Words {}, blocks, 3000))
   expect rules.sum(rule => rule.declarations.size) == 900
 }
+
+// The size counts a value as 1 however long it is, so the README says to share long ones like this.
+data SharedWords {}
+
+SharedWords is Dialect {
+  Part = Frozen<Text>
+  Condition = Frozen<Text>
+  Declaration = Frozen<Text>
+  Property = Int
+  Source = Frozen<Text>
+
+  fn properties(self, _declaration: Frozen<Text>) -> List<Int> { [0] }
+  fn is_contradictory(self, _conditions: [Frozen<Text>], _selector: [Frozen<Text>]) -> Bool {
+    false
+  }
+}
+
+test "a long value in a Frozen isn't copied to each rule" {
+  long = Frozen.of("x".repeat(50_000))
+  block = Block<SharedWords> {
+    source: long,
+    selectors: List.filled_by(1000, n => [:part(long), :part(Frozen.of("{n}"))]),
+    conditions: [[long]],
+    items: [:declaration(long)],
+  }
+
+  expect tasks.isolated(budget, () => unnest.flatten(SharedWords {}, [block], 5000).size) == 1000
+}
