@@ -70,10 +70,12 @@ That prints the four rules above. [demo/main.stet](demo/main.stet) does the same
 | Call | What it does |
 |-|-|
 | `flatten(dialect, blocks, limit)` | Expands, and then merges. |
-| `expand(dialect, blocks, limit)` | Only expands. Merging assumes that each property has its own winner, so use this if your engine picks one whole rule. |
+| `expand(dialect, blocks, limit)` | Only expands. |
 | `merge(dialect, rules)` | Only merges. |
 | `expanded_size(dialect, blocks)` | Returns the least limit that allows these blocks, without expanding them. |
 | `rule.sources()` | Lists the blocks that a rule came from. Each of its declarations also has its own `source`. |
+
+These all assume that your engine picks a winner for each property. One that picks a single whole rule would miss declarations, even after `expand`, since a block's own are split into separate rules around a nested block.
 
 An expansion fails with `TooLarge { size, limit }` if it's over the limit, and with `NoParent { source }` if a selector refers to a parent that it doesn't have.
 
