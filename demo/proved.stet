@@ -23,6 +23,7 @@ pub proof fn every_request_gets_its_written_setting(
     query.flat_winner(Routes {}, rules) == query.written_winner(Routes {}, blocks, [])
   }
 
+  // This is the premise: the dialect never rules out a combination that applies to a request.
   every_request_is_possible(method, query)
   proved.flattening_keeps_the_winner(Routes {}, blocks, limit, query)
 }

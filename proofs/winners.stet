@@ -71,11 +71,6 @@ proof fn dropping_keeps_the_winner<D: Dialect>(dialect: D, query: Query<D>, all:
     earlier = all[..all.size - 1]
     dropping_keeps_the_winner(dialect, query, earlier)
     prove query.meets(meaning.without_repeats(last.conditions)) == query.meets(last.conditions)
-    prove identical(
-      meaning.kept(dialect, all),
-      meaning.kept(dialect, earlier) + meaning.kept(dialect, [last]),
-    )
-    later_wins(dialect, query, meaning.kept(dialect, earlier), meaning.kept(dialect, [last]))
   }
 }
 
