@@ -82,6 +82,7 @@ An expansion fails with `TooLarge { size, limit }` if it's over the limit, and w
 ## What it does
 
 - **Selectors.** A flat rule has one selector. Each `:parent` picks an alternative for itself, so `a, b { & + & {…} }` makes four rules. A nested selector with no `:parent` goes after its parent and the dialect's `joiner`, which is empty by default. So does an empty one. A block with no selectors keeps its parent's, and outside every selector, a rule's selector is empty.
+- **A parent inside a negation** is multiplied out like any other, so beware: `a, b { :not(&) {…} }` gives `:not(a)` and `:not(b)`, which isn't "neither a nor b". An element that's only `a` matches the second. For neither, write `:not(a):not(b)` yourself.
 - **Conditions.** A block's `[[p, q], [r]]` means "p and q, or else r", and an empty list among them always holds. A flat rule has one list, all of which must hold, with the outermost first and repeats left out. It's dropped if `is_contradictory` says so of that list and its selector.
 - **Order.** Declarations that follow a nested block start a new rule, after that block's rules.
 - **Merging.** A rule moves up into the nearest earlier one with the same selector and the same conditions in the same order, unless a rule between them sets a property that would move. Overridden declarations are kept, since they may be fallbacks. One that sets no property, such as a comment, moves with its rule and is in nothing's way.

@@ -31,6 +31,10 @@ test "each parent reference picks an alternative for itself" {
     == `a+a { x: 1; } a+b { x: 1; } b+a { x: 1; } b+b { x: 1; }`
 }
 
+test "a parent reference inside a negation is multiplied out too, as the README warns" {
+  expect expanded(`a, b { :not(&) { x: 1; } }`) == `:not(a) { x: 1; } :not(b) { x: 1; }`
+}
+
 test "a block without selectors keeps its parent's" {
   expect expanded(`a { { x: 1; &.b { y: 2; } } }`) == `a { x: 1; } a.b { y: 2; }`
 }
