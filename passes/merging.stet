@@ -5,14 +5,14 @@ part proofs/merging
 import ../unnest {
   Dialect, Rule, Target, are_consistent, cascade, declarations_for, is_fully_merged, total_size,
 }
+import ./setters { Setters }
 
 type Merger<D: Dialect> {
   rules: List<Rule<D>>,
   // The position of the last rule that has each target. If a rule can't move up that far, it can't
   // reach an earlier one either.
   last_with_target: Map<Target<D>, Size>,
-  // The position of the last rule that sets each property.
-  last_setter: Map<D.Property, Size>,
+  setters: Setters<D>,
 }
   claim every _, at in @last_with_target { at < @rules.size }
 
@@ -28,7 +28,7 @@ pub fn merge<D: Dialect>(dialect: D, take rules: List<Rule<D>>) -> List<Rule<D>>
     identical(declarations_for(result, target), declarations_for(old rules, target))
   }
 
-  var merger = Merger<D> { rules: [], last_with_target: Map(), last_setter: Map() }
+  var merger = Merger<D> { rules: [], last_with_target: Map(), setters: Setters() }
   for at, rule in take rules {
     // This is the condition of the claims on `add`.
     invariant merger.is_indexed(dialect)
@@ -75,8 +75,9 @@ fn Merger.add(edit self, dialect: D, take rule: Rule<D>) {
   }
 
   target = (rule.conditions, rule.selector)
-  if @last_with_target.get(target) is some(earlier) and not @is_blocked(dialect, rule, earlier) {
-    @record_setter(dialect, rule, earlier)
+  if @last_with_target.get(target) is some(earlier)
+      and not @setters.blocks(dialect, rule, earlier) {
+    @setters.record(dialect, rule, earlier)
     @rules[earlier].declarations.append(take rule.declarations)
     proof if was_indexed {
       prove every property: D.Property {
@@ -103,59 +104,8 @@ fn Merger.add(edit self, dialect: D, take rule: Rule<D>) {
       }
     }
   } else {
-    @record_setter(dialect, rule, @rules.size)
+    @setters.record(dialect, rule, @rules.size)
     @last_with_target.put(target, @rules.size)
     @rules.push(rule)
   }
-}
-
-// Whether a rule after this position sets one of this rule's properties. Neither this function nor
-// the next collects those first, since a long rule may repeat a shorthand that sets hundreds.
-fn Merger.is_blocked(self, dialect: D, rule: Rule<D>, position: Size) -> Bool {
-  claim result == any property: D.Property {
-    rule.sets(dialect, property) and @is_set_after(property, position)
-  }
-
-  rule.declarations.any(traced => {
-    dialect.properties(traced.declaration).any(property => @is_set_after(property, position))
-  })
-}
-
-fn Merger.record_setter(edit self, dialect: D, rule: Rule<D>, position: Size) {
-  claim every property: D.Property {
-    @last_setter.get(property)
-      == if rule.sets(dialect, property) {
-        some(position)
-      } else {
-        (old @last_setter).get(property)
-      }
-  }
-
-  for at, traced in rule.declarations {
-    invariant every property: D.Property {
-      @last_setter.get(property)
-        == if rule.declarations[..at].any(
-          done => dialect.properties(done.declaration).has(property)
-        ) {
-          some(position)
-        } else {
-          (old @last_setter).get(property)
-        }
-    }
-
-    @record_properties(dialect.properties(traced.declaration), position)
-  }
-}
-
-fn Merger.record_properties(edit self, properties: [D.Property], position: Size) {
-  claim every property: D.Property {
-    @last_setter.get(property)
-      == if properties.has(property) { some(position) } else { (old @last_setter).get(property) }
-  }
-
-  for property in properties { @last_setter[property] = position }
-}
-
-fn Merger.is_set_after(self, property: D.Property, position: Size) -> Bool {
-  @last_setter.get(property) is some(setter) and setter > position
 }

@@ -16,7 +16,7 @@ spec fn Merger.knows_targets(self) -> Bool {
 
 // The rule that's recorded as the last to set this property does set it, and no later one does.
 spec fn Merger.knows_setter(self, dialect: D, property: D.Property) -> Bool {
-  last = @last_setter.get(property)
+  last = @setters.last.get(property)
     else return every rule in @rules { not rule.sets(dialect, property) }
   last < @rules.size
     and @rules[last].sets(dialect, property)
