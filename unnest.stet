@@ -11,6 +11,7 @@ import ./passes/counting
 import ./passes/expansion
 import ./passes/merging
 import ./passes/outline { Outline }
+import ./passes/sharing
 
 // The types that your rules are made of, and what the package has to know about them.
 pub trait Dialect {
@@ -41,6 +42,10 @@ pub trait Dialect {
   // dropped, so return false when in doubt. No condition is given twice.
   is_contradictory(self, conditions: [Self.Condition], selector: [Self.Part]) -> Bool uses nothing
 }
+
+// A dialect whose rules can be grouped. Its declarations have to be a Key, since equal ones are
+// found by hashing. That's kept out of Dialect, whose declarations needn't be comparable at all.
+pub trait Grouping: Dialect of Key {}
 
 // A piece of a selector as it's written: one of your parts, or a reference to the parent selector.
 pub type Piece<Part> = part(Part) | parent
@@ -77,6 +82,18 @@ pub fn Rule.sources(self) -> List<D.Source> {
 
   Set.of(@declarations.map(traced => traced.source)).into_list()
 }
+
+// Declarations that apply when all of the conditions hold, and any of the selectors matches.
+pub data Group<D: Dialect> {
+  conditions: List<D.Condition>,
+  // There's at least one, and one may be listed more than once.
+  selectors: List<List<D.Part>>,
+  declarations: List<Shared<D>>,
+}
+
+// A group's declaration. `sources[i]` is the block that it was written in for `selectors[i]`. Where
+// several selectors match, the last one's is the source that wins.
+pub data Shared<D: Dialect> { declaration: D.Declaration, sources: List<D.Source> }
 
 // A selector refers to its parent, but no block around it has a selector. Leaving the reference out
 // would turn `&:hover` into a rule for everything that's hovered over.
@@ -174,6 +191,12 @@ pub fn merge<D: Dialect>(dialect: D, take rules: List<Rule<D>>) -> List<Rule<D>>
   }
 
   merging.merge(dialect, rules)
+}
+
+// Each rule adds its selector to the nearest earlier group that has the same conditions and
+// declarations, unless a later group sets one of its properties.
+pub fn group_rules<D: Grouping>(dialect: D, take rules: List<Rule<D>>) -> List<Group<D>> {
+  sharing.share(dialect, rules)
 }
 
 // Counts the rules that the blocks multiply out to, plus each one's conditions, selector parts and

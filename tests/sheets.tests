@@ -1,6 +1,6 @@
 // A small dialect of CSS, so that the tests can give blocks and rules as text.
 
-import unnest { Block, Dialect, Item, Piece, Rule }
+import unnest { Block, Dialect, Group, Grouping, Item, Piece, Rule }
 
 pub const roomy_limit = 1_000_000
 
@@ -28,6 +28,8 @@ pub Css is Dialect {
       or selector.count(char => char == '#') > 1
   }
 }
+
+pub Css is Grouping {}
 
 // Reads text such as `a, b { x: 1; &.c { y: 2; } }`. Each declaration ends with a semicolon.
 // Conditions follow an @, as in `a @ screen wide, print { … }`.
@@ -78,14 +80,27 @@ fn parse_selector(text: Str) -> List<Piece<Char>> {
   text.char_list().map(char => if char == '&' { :parent } else { :part(char) })
 }
 
-pub fn show(rules: [Rule<Css>]) -> Text { rules.map(show_rule).join(" ") }
+pub fn show(rules: [Rule<Css>]) -> Text {
+  rules
+    .map(rule => {
+      show_one([rule.selector], rule.conditions, rule.declarations.map(each => each.declaration))
+    })
+    .join(" ")
+}
 
-fn show_rule(rule: Rule<Css>) -> Text {
-  var text = ""
-  for char in rule.selector { text.push_char(char) }
-  if not rule.conditions.is_empty() { text.add(" @ {rule.conditions.join(" ")}") }
+pub fn show_groups(groups: [Group<Css>]) -> Text {
+  groups
+    .map(group => {
+      show_one(group.selectors, group.conditions, group.declarations.map(each => each.declaration))
+    })
+    .join(" ")
+}
+
+fn show_one(selectors: [List<Char>], conditions: [Text], declarations: [Text]) -> Text {
+  var text = selectors.map(selector => selector.map(char => "{char}").join("")).join(", ")
+  if not conditions.is_empty() { text.add(" @ {conditions.join(" ")}") }
   text.add(" \{ ")
-  for traced in rule.declarations { text.add("{traced.declaration}; ") }
+  for declaration in declarations { text.add("{declaration}; ") }
   text + "}"
 }
 
