@@ -1,5 +1,6 @@
 // Expands nested blocks of selectors, conditions and declarations into a flat list of rules, in
-// which later rules win. Describe your own types with a Dialect, and then call `flatten`.
+// which later rules win. Describe your own types with a Dialect, and then call `flatten`,
+// or `group` if your engine accepts lists of selectors.
 
 pub module
 
@@ -9,6 +10,7 @@ must terminate
 import ./meaning
 import ./passes/counting
 import ./passes/expansion
+import ./passes/group_merging
 import ./passes/merging
 import ./passes/outline { Outline }
 import ./passes/sharing
@@ -193,10 +195,18 @@ pub fn merge<D: Dialect>(dialect: D, take rules: List<Rule<D>>) -> List<Rule<D>>
   merging.merge(dialect, rules)
 }
 
+// Expands the blocks, and then groups the rules. They aren't merged first, since that would make
+// the rules of one block differ. The limit and the refusals are those of `flatten`.
+pub fn group<D: Grouping>(dialect: D, blocks: [Block<D>], limit: Size) -> List<Group<D>>
+    fails NoParent<D.Source> | TooLarge {
+  group_rules(dialect, expand(dialect, blocks, limit))
+}
+
 // Each rule adds its selector to the nearest earlier group that has the same conditions and
-// declarations, unless a later group sets one of its properties.
+// declarations, unless a later group sets one of its properties. Then groups that have the same
+// conditions and selectors are merged, as `merge` does with rules.
 pub fn group_rules<D: Grouping>(dialect: D, take rules: List<Rule<D>>) -> List<Group<D>> {
-  sharing.share(dialect, rules)
+  group_merging.merge(dialect, sharing.share(dialect, rules))
 }
 
 // Counts the rules that the blocks multiply out to, plus each one's conditions, selector parts and

@@ -1,9 +1,7 @@
-import unnest { Group }
+import unnest { Group, NoParent, TooLarge }
 import ./sheets { Css, parse, roomy_limit, show_groups }
 
-fn groups_of(text: Str) -> List<Group<Css>> {
-  unnest.group_rules(Css {}, unnest.expand(Css {}, parse(text), roomy_limit))
-}
+fn groups_of(text: Str) -> List<Group<Css>> { unnest.group(Css {}, parse(text), roomy_limit) }
 
 fn grouped(text: Str) -> Text { show_groups(groups_of(text)) }
 fn is_left_alone(text: Str) -> Bool { grouped(text) == text }
@@ -15,13 +13,13 @@ fn sources(groups: [Group<Css>]) -> List<List<List<Int>>> {
 
 test "no rules make no groups" { expect grouped("") == "" }
 
-test "a rule shares a group unless a later one sets its property" {
-  groups = groups_of(
-    `a { color: red; } b { gap: 0; } c { color: red; } d { color: blue; } e { color: red; }`
-  )
+test "a rule shares a group unless a later one sets its property, from blocks or from rules" {
+  text = `a { color: red; } b { gap: 0; } c { color: red; } d { color: blue; } e { color: red; }`
+  groups = groups_of(text)
   expect show_groups(groups)
     == `a, c { color: red; } b { gap: 0; } d { color: blue; } e { color: red; }`
   expect sources(groups) == [[[1, 3]], [[2]], [[4]], [[5]]]
+  expect unnest.group_rules(Css {}, unnest.expand(Css {}, parse(text), roomy_limit)) == groups
 }
 
 test "a rule shares the nearest group like it" {
@@ -60,4 +58,49 @@ test "a rule that was merged before keeps the source of each declaration" {
   groups = unnest.group_rules(Css {}, rules)
   expect show_groups(groups) == `a, b { x: 1; y: 2; }`
   expect sources(groups) == [[[1, 3], [2, 3]]]
+}
+
+test "groups merge around an unrelated nested block, under the same limit as flattening" {
+  // Each character is a part here, so `h` stands for `:hover`.
+  blocks = parse(`a, b { color: red; &h @ screen { color: blue; } gap: 0; }`)
+  expect show_groups(unnest.group(Css {}, blocks, 22))
+    == `a, b { color: red; gap: 0; } ah, bh @ screen { color: blue; }`
+  expect unnest.group(Css {}, blocks, 21) fails TooLarge { size: 22, limit: 21 }
+}
+
+test "a parent reference with no parent is refused, whatever the limit" {
+  expect unnest.group(Css {}, parse(`a { x: 1; } &b { x: 1; }`), 0) fails NoParent { source: 2 }
+}
+
+test "rules are shared before they're merged" {
+  expect is_left_alone(`h1, h2, h3 { margin: 0; color: red; } h1 { size: 3; } h2 { size: 2; }`)
+}
+
+test "groups only merge if their selectors and conditions are the same, in the same order" {
+  expect grouped(`a, b { color: red; } a, b { color: blue; } b, a { gap: 0; }`)
+    == `a, b { color: red; color: blue; } b, a { gap: 0; }`
+  expect is_left_alone(`a, b @ p q { x: 1; } a, b @ q p { y: 1; } ab @ q p { z: 1; }`)
+}
+
+test "only a property that would move holds a group back, and a shorthand sets several" {
+  expect grouped(`a, b { x: 1; } c { x: 2; } a, b { y: 3; }`) == `a, b { x: 1; y: 3; } c { x: 2; }`
+  expect is_left_alone(`a, b { x: 1; } c { margin-top: 2; } a, b { note; margin: 3; }`)
+}
+
+test "a merged group has a source for each selector of each declaration" {
+  groups = groups_of(`a { x: 1; } b { x: 1; } a { y: 2; } b { y: 2; }`)
+  expect show_groups(groups) == `a, b { x: 1; y: 2; }`
+  expect sources(groups) == [[[1, 2], [3, 4]]]
+}
+
+test "groups that merging makes alike aren't shared again" {
+  expect grouped(`a { x: 1; } a { y: 2; } b { x: 1; y: 2; }`)
+    == `a { x: 1; y: 2; } b { x: 1; y: 2; }`
+}
+
+test "contradictory rules are dropped before they're grouped" {
+  groups = groups_of(`a, b @ screen, !screen { @ screen { color: red; } }`)
+  expect show_groups(groups) == `a, b @ screen { color: red; }`
+  expect sources(groups) == [[[2, 2]]]
+  expect grouped(`a, #b, c { &#d { x: 1; } }`) == `a#d, c#d { x: 1; }`
 }
