@@ -47,7 +47,14 @@ pub trait Dialect {
 
 // A dialect whose rules can be grouped. Its declarations have to be a Key, since equal ones are
 // found by hashing. That's kept out of Dialect, whose declarations needn't be comparable at all.
-pub trait Grouping: Dialect of Key {}
+pub trait Grouping: Dialect of Key {
+  // Whether a selector has to be kept out of lists, such as one that a browser may not know, and
+  // would throw a whole list away for. The empty selector stands alone whatever this says.
+  stands_alone(self, _selector: [Self.Part]) -> Bool uses nothing { false }
+}
+
+// The most selectors that a group may have.
+pub type Cap = Int where it >= 1
 
 // A piece of a selector as it's written: one of your parts, or a reference to the parent selector.
 pub type Piece<Part> = part(Part) | parent
@@ -197,16 +204,25 @@ pub fn merge<D: Dialect>(dialect: D, take rules: List<Rule<D>>) -> List<Rule<D>>
 
 // Expands the blocks, and then groups the rules. They aren't merged first, since that would make
 // the rules of one block differ. The limit and the refusals are those of `flatten`.
-pub fn group<D: Grouping>(dialect: D, blocks: [Block<D>], limit: Size) -> List<Group<D>>
-    fails NoParent<D.Source> | TooLarge {
-  group_rules(dialect, expand(dialect, blocks, limit))
+pub fn group<D: Grouping>(
+  dialect: D,
+  blocks: [Block<D>],
+  limit: Size,
+  cap: Cap? = none,
+) -> List<Group<D>> fails NoParent<D.Source> | TooLarge {
+  group_rules(dialect, expand(dialect, blocks, limit), cap)
 }
 
 // Each rule adds its selector to the nearest earlier group that has the same conditions and
-// declarations, unless a later group sets one of its properties. Then groups that have the same
-// conditions and selectors are merged, as `merge` does with rules.
-pub fn group_rules<D: Grouping>(dialect: D, take rules: List<Rule<D>>) -> List<Group<D>> {
-  group_merging.merge(dialect, sharing.share(dialect, rules))
+// declarations, unless that group is full or a later one sets one of the rule's properties. Lone
+// selectors take no part in that. Then groups that have the same conditions and selectors are
+// merged, as `merge` does with rules.
+pub fn group_rules<D: Grouping>(
+  dialect: D,
+  take rules: List<Rule<D>>,
+  cap: Cap? = none,
+) -> List<Group<D>> {
+  group_merging.merge(dialect, sharing.share(dialect, rules, cap))
 }
 
 // Counts the rules that the blocks multiply out to, plus each one's conditions, selector parts and

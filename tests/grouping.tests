@@ -1,9 +1,11 @@
-import unnest { Group, NoParent, TooLarge }
-import ./sheets { Css, parse, roomy_limit, show_groups }
+import unnest { Cap, Group, NoParent, TooLarge }
+import ./sheets { Css, flattened, parse, roomy_limit, show_groups }
 
-fn groups_of(text: Str) -> List<Group<Css>> { unnest.group(Css {}, parse(text), roomy_limit) }
+fn groups_of(text: Str, cap: Cap? = none) -> List<Group<Css>> {
+  unnest.group(Css {}, parse(text), roomy_limit, cap)
+}
 
-fn grouped(text: Str) -> Text { show_groups(groups_of(text)) }
+fn grouped(text: Str, cap: Cap? = none) -> Text { show_groups(groups_of(text, cap)) }
 fn is_left_alone(text: Str) -> Bool { grouped(text) == text }
 
 // For each group, and each of its declarations, the source for each selector.
@@ -103,4 +105,33 @@ test "contradictory rules are dropped before they're grouped" {
   expect show_groups(groups) == `a, b @ screen { color: red; }`
   expect sources(groups) == [[[2, 2]]]
   expect grouped(`a, #b, c { &#d { x: 1; } }`) == `a#d, c#d { x: 1; }`
+}
+
+test "a lone selector and the empty one share with nothing, but still merge" {
+  expect grouped(`a, b, ::-moz { color: red; } ::-moz { gap: 0; } { top: 0; } c { top: 0; }`)
+    == `a, b { color: red; } ::-moz { color: red; gap: 0; }  { top: 0; } c { top: 0; }`
+  expect grouped(`c { top: 0; } { top: 0; } { top: 0; }`) == `c { top: 0; }  { top: 0; top: 0; }`
+}
+
+test "a lone selector's group is in the way like any other, but doesn't hide an earlier match" {
+  expect grouped(`a, ::-moz, b, c { x: 1; }`) == `a { x: 1; } ::-moz { x: 1; } b, c { x: 1; }`
+  expect grouped(`a, ::-moz, b { note; }`) == `a, b { note; } ::-moz { note; }`
+}
+
+test "a full group is followed by a new one, which later rules can share" {
+  groups = groups_of(`a, b, c, d, e { color: red; } f { color: red; }`, cap: 2)
+  expect show_groups(groups) == `a, b { color: red; } c, d { color: red; } e, f { color: red; }`
+  expect sources(groups) == [[[1, 1]], [[1, 1]], [[1, 2]]]
+}
+
+test "a repeated selector counts toward the cap, and full groups still merge" {
+  expect grouped(`a, a, b { x: 1; }`, cap: 2) == `a, a { x: 1; } b { x: 1; }`
+  expect grouped(`a, b, c { x: 1; } a, b, c { y: 1; }`, cap: 2)
+    == `a, b { x: 1; y: 1; } c { x: 1; y: 1; }`
+}
+
+test "a cap of 1 gives the rules that flattening does, and there's no lower cap" {
+  text = `h1, h2 { margin: 0; } h1 { size: 3; }`
+  expect grouped(text, cap: 1) == flattened(text)
+  expect Cap.of(each(0, -1, Int.min_value())) is none
 }

@@ -29,7 +29,9 @@ pub Css is Dialect {
   }
 }
 
-pub Css is Grouping {}
+pub Css is Grouping {
+  fn stands_alone(self, selector: [Char]) -> Bool { selector.starts_with("::-".char_list()) }
+}
 
 // Reads text such as `a, b { x: 1; &.c { y: 2; } }`. Each declaration ends with a semicolon.
 // Conditions follow an @, as in `a @ screen wide, print { … }`.
