@@ -1,6 +1,6 @@
 // Slow, plain readings of the spec, for any dialect. They share no code with the package.
 
-import unnest { Block, Dialect, Piece, Rule, Traced }
+import unnest { Block, Dialect, Group, Grouping, Piece, Rule, Shared, Traced }
 
 // Replaces the first piece in each possible way, and then the rest.
 fn replaced<Part: Copy + Owned>(pieces: [Piece<Part>], parents: [List<Part>]) -> List<List<Part>> {
@@ -77,9 +77,11 @@ pub fn expand<D: Dialect>(dialect: D, blocks: [Block<D>]) -> List<Rule<D>> {
 }
 
 pub fn size<D: Dialect>(dialect: D, blocks: [Block<D>]) -> Int {
-  all_combinations(dialect, blocks).sum(rule => {
-    1 + rule.conditions.size + rule.selector.size + rule.declarations.size
-  })
+  size_of(all_combinations(dialect, blocks))
+}
+
+pub fn size_of<D: Dialect>(rules: [Rule<D>]) -> Int {
+  rules.sum(rule => 1 + rule.conditions.size + rule.selector.size + rule.declarations.size)
 }
 
 // The source of the first block that refers to a parent, and has no selector around it.
@@ -120,4 +122,70 @@ pub fn merge<D: Dialect>(dialect: D, rules: [Rule<D>]) -> List<Rule<D>> {
   }
 
   merged
+}
+
+fn values_of<D: Dialect>(group: Group<D>) -> List<D.Declaration> {
+  group.declarations.map(shared => shared.declaration)
+}
+
+// Whether any of the groups sets a property that this one does.
+fn is_in_the_way<D: Dialect>(dialect: D, groups: [Group<D>], moving: Group<D>) -> Bool {
+  own = values_of(moving).flat_map(value => dialect.properties(value))
+  groups
+    .flat_map(group => values_of(group))
+    .any(value => { dialect.properties(value).any(property => own.has(property)) })
+}
+
+fn is_lone<D: Grouping>(dialect: D, group: Group<D>) -> Bool {
+  group.selectors.any(selector => selector.size == 0 or dialect.stands_alone(selector))
+}
+
+fn share<D: Grouping>(dialect: D, rules: [Rule<D>], cap: Int?) -> List<Group<D>> {
+  var groups = List<Group<D>>()
+  for rule in rules {
+    own = Group<D> {
+      conditions: rule.conditions,
+      selectors: [rule.selector],
+      declarations: rule.declarations.map(traced => {
+        Shared<D> { declaration: traced.declaration, sources: [traced.source] }
+      }),
+    }
+
+    nearest = groups.find_last_where(other => {
+      not is_lone(dialect, other)
+        and other.conditions == own.conditions
+        and values_of(other) == values_of(own)
+    })
+
+    if nearest is some(at)
+        and not is_lone(dialect, own)
+        and cap != groups[at].selectors.size
+        and not is_in_the_way(dialect, groups[at + 1..], own) {
+      groups[at].selectors.push(rule.selector)
+      for index, traced in rule.declarations {
+        groups[at].declarations[index].sources.push(traced.source)
+      }
+    } else {
+      groups.push(own)
+    }
+  }
+
+  groups
+}
+
+pub fn group<D: Grouping>(dialect: D, rules: [Rule<D>], cap: Int?) -> List<Group<D>> {
+  var groups = List<Group<D>>()
+  for own in share(dialect, rules, cap) {
+    nearest = groups.find_last_where(other => {
+      other.conditions == own.conditions and other.selectors == own.selectors
+    })
+
+    if nearest is some(at) and not is_in_the_way(dialect, groups[at + 1..], own) {
+      groups[at].declarations.extend(own.declarations)
+    } else {
+      groups.push(own)
+    }
+  }
+
+  groups
 }

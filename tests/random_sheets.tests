@@ -13,7 +13,7 @@ const properties: List<Text> = ["x", "y", "z", "margin", "margin-top", "margin-l
 
 fn pick(edit rng: random.Rng, choices: [Text]) -> Text { choices[rng.below(choices.size)] }
 
-fn random_block(edit rng: random.Rng, depth: Int, has_parent: Bool) -> Text {
+fn random_block(edit rng: random.Rng, depth: Int, has_parent: Bool, values: Int) -> Text {
   selectors = if has_parent {
     pick(edit rng, inner_selectors)
   } else if rng.below(4) > 0 {
@@ -25,19 +25,20 @@ fn random_block(edit rng: random.Rng, depth: Int, has_parent: Bool) -> Text {
   var text = "{selectors} @ {pick(edit rng, conditions)} \{"
   for _ in 0..rng.below(5) {
     if depth < 3 and rng.below(2) == 0 {
-      text.add(random_block(edit rng, depth + 1, has_parent or selectors != ""))
+      text.add(random_block(edit rng, depth + 1, has_parent or selectors != "", values))
     } else {
       text.add("{pick(edit rng, properties)}: ")
-      text.add("{rng.below(1000)};")
+      text.add("{rng.below(values)};")
     }
   }
 
   text + "}"
 }
 
-fn random_blocks(seed: u64) -> List<Block<Css>> {
+// Each property is given one of this many values.
+pub fn random_blocks(seed: u64, values: Int = 1000) -> List<Block<Css>> {
   var rng = random.new(seed), text = ""
-  for _ in 0..3 { text.add(random_block(edit rng, 0, false)) }
+  for _ in 0..3 { text.add(random_block(edit rng, 0, false, values)) }
   parse(text)
 }
 

@@ -1,0 +1,167 @@
+// Compares grouping with its model, and checks the rules that must hold without the model's help.
+
+import random { Rng }
+import unnest { Block, Cap, Dialect, Group, Grouping, Rule, TooLarge, Traced }
+import ./model { or_one_empty }
+import ./random_sheets { random_blocks }
+import ./sheets { Css, roomy_limit }
+
+// A declaration sets the properties that it lists, which may be none or several.
+data Toy { lone: List<List<Int>> }
+
+Toy is Dialect {
+  Part = Int
+  Condition = Int
+  Declaration = List<Int>
+  Property = Int
+  Source = Int
+
+  fn properties(self, declaration: List<Int>) -> List<Int> { declaration }
+  fn is_contradictory(self, _conditions: [Int], _selector: [Int]) -> Bool { false }
+}
+
+Toy is Grouping {
+  fn stands_alone(self, selector: [Int]) -> Bool { @lone.any(each => each == selector) }
+}
+
+data Case { dialect: Toy, rules: List<Rule<Toy>>, cap: Cap? }
+
+fn numbers(edit rng: Rng, longest: Int, below: Int) -> List<Int> {
+  List.filled_by(rng.below(longest + 1), _ => rng.below(below))
+}
+
+// Rules are drawn from a few lists of selectors and of declarations, so that both steps have work.
+// Any list can be empty or repetitive, which includes rules that no expansion makes.
+fn random_case(edit rng: Rng) -> Case {
+  lists = List.filled_by(3, _ => List.filled_by(1 + rng.below(3), _ => numbers(edit rng, 3, 2)))
+  bodies = List.filled_by(5, _ => List.filled_by(rng.below(3), _ => numbers(edit rng, 2, 6)))
+  var rules = List<Rule<Toy>>()
+  for _ in 0..rng.below(12) {
+    conditions = numbers(edit rng, 2 * rng.below(2), 2)
+    body = bodies[rng.below(bodies.size)]
+    for selector in lists[rng.below(lists.size)] {
+      declarations = body.map(declaration => Traced<Toy> { declaration, source: rng.below(1000) })
+      rules.push(Rule { conditions, selector, declarations })
+    }
+  }
+
+  Case {
+    dialect: Toy { lone: List.filled_by(rng.below(3), _ => numbers(edit rng, 2, 2)) },
+    rules,
+    cap: if rng.below(2) == 0 { none } else { Cap.of(1 + rng.below(4)) },
+  }
+}
+
+fn random_cases(seed: u64) -> List<Case> {
+  var rng = random.new(seed)
+  List.filled_by(8, _ => random_case(edit rng))
+}
+
+// One rule for each selector.
+fn ungrouped<D: Dialect>(groups: [Group<D>]) -> List<Rule<D>> {
+  groups.flat_map(group => List.filled_by(group.selectors.size, at => Rule<D> {
+    conditions: group.conditions,
+    selector: group.selectors[at],
+    declarations: group.declarations.map(shared => {
+      Traced<D> { declaration: shared.declaration, source: shared.sources[at] }
+    }),
+  }))
+}
+
+test "any rules are grouped as the model does" (seed: u64) {
+  for Case { dialect, rules, cap } in random_cases(seed) {
+    expect unnest.group_rules(dialect, rules, cap) == model.group(dialect, rules, cap)
+  }
+}
+
+test "with a cap of 1, any rules are only merged" (seed: u64) {
+  for Case { dialect, rules, .. } in random_cases(seed) {
+    groups = unnest.group_rules(dialect, rules, cap: 1)
+    expect groups.all(group => group.selectors.size == 1)
+    expect ungrouped(groups) == unnest.merge(dialect, rules)
+  }
+}
+
+fn winners(rules: [Rule<Toy>], facts: [Int], matched: [List<Int>]) -> Map<Int, Traced<Toy>> {
+  var won = Map<Int, Traced<Toy>>()
+  for rule in rules {
+    if not (rule.conditions.all(each => facts.has(each)) and matched.has(rule.selector)) {
+      continue
+    }
+
+    for traced in rule.declarations {
+      for property in traced.declaration { won[property] = traced }
+    }
+  }
+
+  won
+}
+
+test "each property goes to the same declaration and source, whatever matches" (seed: u64) {
+  var rng = random.new(seed)
+  for Case { dialect, rules, cap } in random_cases(seed) {
+    regrouped = ungrouped(unnest.group_rules(dialect, rules, cap))
+    for _ in 0..8 {
+      facts = numbers(edit rng, 4, 2)
+      matched = rules.map(rule => rule.selector).filter(_ => rng.below(4) == 0)
+      expect winners(regrouped, facts, matched) == winners(rules, facts, matched)
+    }
+  }
+}
+
+fn tally(rules: [Rule<Toy>]) -> Map<(List<Int>, List<Int>, Traced<Toy>), Int> {
+  var counts = Map<(List<Int>, List<Int>, Traced<Toy>), Int>()
+  for rule in rules {
+    for traced in rule.declarations { counts.increment((rule.conditions, rule.selector, traced)) }
+  }
+
+  counts
+}
+
+test "every selector keeps just its own declarations, with their sources" (seed: u64) {
+  for Case { dialect, rules, cap } in random_cases(seed) {
+    expect tally(ungrouped(unnest.group_rules(dialect, rules, cap))) == tally(rules)
+  }
+}
+
+test "blocks are grouped as the model does, within the limit of flattening" (seed: u64) {
+  blocks = random_blocks(seed, values: 2)
+  cap = each(none, Cap.of(2))
+  size = model.size(Css {}, blocks)
+  groups = unnest.group(Css {}, blocks, size, cap)
+  expect groups == model.group(Css {}, model.expand(Css {}, blocks), cap)
+  expect model.size_of(ungrouped(groups)) <= size
+  expect unnest.group(Css {}, blocks, size - 1, cap) fails TooLarge(refusal)
+    and refusal == TooLarge { size, limit: size - 1 }
+}
+
+// How often each declaration is there, by its source and its conditions.
+type Copies = Map<(Text, Int, List<Text>), Int>
+
+fn count_written(edit copies: Copies, block: Block<Css>, outer: [List<Text>]) {
+  combinations = outer.flat_map(all => or_one_empty(block.conditions).map(own => all + own))
+  for item in block.items {
+    match item {
+      :block(inner) => count_written(edit copies, inner, combinations)
+      :declaration(declaration) => for all in combinations {
+        copies.increment((declaration, block.source, Set.of(all).into_list()))
+      }
+    }
+  }
+}
+
+// With few values, a block's rules often join the groups of other blocks.
+test "a written declaration comes out at most once for each combination of conditions" (seed: u64) {
+  blocks = random_blocks(seed, values: each(1, 2, 1000))
+  var written = Copies(), grouped = Copies()
+  for block in blocks { count_written(edit written, block, [[]]) }
+  for group in unnest.group(Css {}, blocks, roomy_limit) {
+    for shared in group.declarations {
+      for source in Set.of(shared.sources) {
+        grouped.increment((shared.declaration, source, group.conditions))
+      }
+    }
+  }
+
+  expect grouped.all((key, count) => written.get(key) is some(most) and count <= most)
+}
