@@ -1,7 +1,7 @@
 // Runs inputs that are large in each direction. A pass that recursed would overflow its stack on
 // them, and one that took quadratic time wouldn't finish.
 
-import unnest { Block, Dialect, Item, Piece, Rule }
+import unnest { Block, Cap, Dialect, Group, Grouping, Item, Piece, Rule }
 
 data Numbers {}
 
@@ -17,6 +17,8 @@ Numbers is Dialect {
     conditions is [outer, inner] and outer != inner
   }
 }
+
+Numbers is Grouping {}
 
 fn block(take selectors: List<List<Piece<Int>>>, take item: Item<Numbers>) -> Block<Numbers> {
   Block { source: 0, selectors, items: [item] }
@@ -70,6 +72,41 @@ fn drops_most_of_a_million_rules() -> Bool {
   timed("contradictions", [Block { source: 0, conditions, items: [:block(inner)] }]).size == 1000
 }
 
+fn timed_groups(name: Str, blocks: [Block<Numbers>], cap: Cap? = none) -> List<Group<Numbers>> {
+  size = unnest.expanded_size(Numbers {}, blocks)
+  start = Clock.monotonic()
+  groups = unnest.group(Numbers {}, blocks, limit: size, cap: cap)
+  Console.print("{name}: size {size}, {groups.size} groups, in {Clock.monotonic() - start}")
+  groups
+}
+
+fn groups_a_million_rules_together() -> Bool {
+  blocks = [block(alternatives(1_000_000), :declaration(0))]
+  timed_groups("one group", blocks) is [group]
+    and group.selectors.size == 1_000_000
+    and timed_groups("full groups", blocks, cap: 2).size == 500_000
+}
+
+fn keeps_a_million_groups_apart() -> Bool {
+  blocks = List.filled_by(1_000_000, n => block([[:part(n)]], :declaration(n)))
+  timed_groups("a group each", blocks).size == 1_000_000
+}
+
+fn shares_distant_groups() -> Bool {
+  blocks = List.filled_by(1_000_000, n => block([[:part(n)]], :declaration(n % 500_000)))
+  groups = timed_groups("distant shares", blocks)
+  groups.size == 500_000 and groups.all(group => group.selectors.size == 2)
+}
+
+// A million rules end up in one group, however they're divided between its two dimensions.
+fn merges_groups(selectors: Int) -> Bool {
+  count = 1_000_000 / selectors
+  blocks = List.filled_by(count, n => block(alternatives(selectors), :declaration(n)))
+  timed_groups("merged lists of {selectors}", blocks) is [group]
+    and group.selectors.size == selectors
+    and group.declarations.size == count
+}
+
 fn main() -> u8 {
   is_right = multiplies_to_a_million_rules()
     and merges_distant_rules()
@@ -77,6 +114,10 @@ fn main() -> u8 {
     and replaces_a_million_references()
     and lifts_a_million_conditions()
     and drops_most_of_a_million_rules()
+    and groups_a_million_rules_together()
+    and keeps_a_million_groups_apart()
+    and shares_distant_groups()
+    and [1, 1000, 500_000].all(selectors => merges_groups(selectors))
 
   if is_right { return 0 }
   Log.line("the last input gave the wrong rules")

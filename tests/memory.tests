@@ -1,7 +1,7 @@
 // A limit is there to bound memory, so these run the package with little of it.
 
 import tasks { Limits }
-import unnest { Block, Dialect, Item, Piece, TooLarge }
+import unnest { Block, Dialect, Grouping, Item, Piece, TooLarge }
 
 data Words { between: List<Text> = [] }
 
@@ -21,6 +21,8 @@ Words is Dialect {
   fn is_contradictory(self, _conditions: [Text], _selector: [Text]) -> Bool { false }
 }
 
+Words is Grouping {}
+
 // No input here takes more than 1 MB.
 const budget = Limits { memory: 8 << 20 }
 
@@ -29,6 +31,7 @@ fn expect_cheap_refusal(dialect: Words, block: Block<Words>) {
   size = tasks.isolated(budget, () => unnest.expanded_size(dialect, blocks))
   limit = min(size - 1, 1 << 56)
   expect tasks.isolated(budget, () => unnest.flatten(dialect, blocks, limit)) fails TooLarge { .. }
+  expect tasks.isolated(budget, () => unnest.group(dialect, blocks, limit)) fails TooLarge { .. }
 }
 
 test "a long joiner isn't copied to each selector before a refusal" {
@@ -113,6 +116,9 @@ test "shorthands take little memory, however they're spread over rules and which
 
   rules = tasks.isolated(budget, () => unnest.flatten(Words {}, blocks, 3000))
   expect rules.sum(rule => rule.declarations.size) == 900
+
+  groups = tasks.isolated(budget, () => unnest.group(Words {}, blocks, 3000))
+  expect groups.sum(group => group.selectors.size * group.declarations.size) == 900
 }
 
 // The size counts a value as 1 however long it is, so the README says to share long ones like this.
@@ -131,6 +137,8 @@ SharedWords is Dialect {
   }
 }
 
+SharedWords is Grouping {}
+
 test "a long value in a Frozen isn't copied to each rule" {
   long = Frozen.of("x".repeat(50_000))
   block = Block<SharedWords> {
@@ -141,4 +149,5 @@ test "a long value in a Frozen isn't copied to each rule" {
   }
 
   expect tasks.isolated(budget, () => unnest.flatten(SharedWords {}, [block], 5000).size) == 1000
+  expect tasks.isolated(budget, () => unnest.group(SharedWords {}, [block], 5000).size) == 1
 }
