@@ -45,9 +45,10 @@ pub trait Dialect {
   is_contradictory(self, conditions: [Self.Condition], selector: [Self.Part]) -> Bool uses nothing
 }
 
-// A dialect whose rules can be grouped. Its declarations have to be a Key, since equal ones are
-// found by hashing. That's kept out of Dialect, whose declarations needn't be comparable at all.
-pub trait Grouping: Dialect of Key {
+// A dialect whose rules can be grouped. Equal declarations are found by hashing, so the functions
+// that group also ask that they're a Key. If this trait asked that itself, their claims would only
+// be proved for the package's own dialects.
+pub trait Grouping: Dialect {
   // Whether a selector has to be kept out of lists, such as one that a browser may not know, and
   // would throw a whole list away for. The empty selector stands alone whatever this says.
   stands_alone(self, _selector: [Self.Part]) -> Bool uses nothing { false }
@@ -204,12 +205,23 @@ pub fn merge<D: Dialect>(dialect: D, take rules: List<Rule<D>>) -> List<Rule<D>>
 
 // Expands the blocks, and then groups the rules. They aren't merged first, since that would make
 // the rules of one block differ. The limit and the refusals are those of `flatten`.
-pub fn group<D: Grouping>(
+pub fn group<D: Grouping of Key>(
   dialect: D,
   blocks: [Block<D>],
   limit: Size,
   cap: Cap? = none,
 ) -> List<Group<D>> fails NoParent<D.Source> | TooLarge {
+  claim (fails NoParent) == not meaning.orphans(blocks).is_empty()
+  claim if fails NoParent(orphan) { meaning.orphans(blocks).first() == orphan.source }
+  claim succeeds == (meaning.orphans(blocks).is_empty() and meaning.size(dialect, blocks) <= limit)
+  claim if fails TooLarge(refusal) {
+    refusal.size == min(meaning.size(dialect, blocks), Int.max_value()) and refusal.limit == limit
+  }
+
+  claim if succeeds {
+    every each in result { each.is_well_formed(dialect, cap) }
+  }
+
   group_rules(dialect, expand(dialect, blocks, limit), cap)
 }
 
@@ -217,11 +229,13 @@ pub fn group<D: Grouping>(
 // declarations, unless that group is full or a later one sets one of the rule's properties. Lone
 // selectors take no part in that. Then groups that have the same conditions and selectors are
 // merged, as `merge` does with rules.
-pub fn group_rules<D: Grouping>(
+pub fn group_rules<D: Grouping of Key>(
   dialect: D,
   take rules: List<Rule<D>>,
   cap: Cap? = none,
 ) -> List<Group<D>> {
+  claim every each in result { each.is_well_formed(dialect, cap) }
+
   group_merging.merge(dialect, sharing.share(dialect, rules, cap))
 }
 
@@ -302,4 +316,24 @@ pub spec fn Rule.competes_with(self, dialect: D, other: Rule<D>) -> Bool {
 
 pub spec fn Rule.sets(self, dialect: D, property: D.Property) -> Bool {
   @contenders(dialect, property).size > 0
+}
+
+pub spec fn Group.is_well_formed<D: Grouping of Key>(self, dialect: D, cap: Cap?) -> Bool {
+  may_be_listed(dialect, @selectors, cap) and @has_sources()
+}
+
+// A list isn't empty or over the cap, and a lone selector has it to itself.
+pub spec fn may_be_listed<D: Grouping of Key>(
+  dialect: D,
+  selectors: [List<D.Part>],
+  cap: Cap?,
+) -> Bool {
+  selectors.size >= 1
+    and (if cap is some(most) { selectors.size <= most })
+    and (selectors.size == 1
+      or every selector in selectors { selector.size > 0 and not dialect.stands_alone(selector) })
+}
+
+pub spec fn Group.has_sources(self) -> Bool {
+  every shared in @declarations { shared.sources.size == @selectors.size }
 }

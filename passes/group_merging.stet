@@ -1,8 +1,10 @@
 // Merges groups that have the same conditions and selectors. The merger of rules does the work, in
 // a dialect where a whole list of selectors is one selector, and a list of sources is one source.
 
-import ../unnest { Dialect, Group, Rule, Shared, Traced }
-import ./merging
+part proofs/group_merging
+
+import ../unnest { Dialect, Group, Rule, Shared, Target, Traced, declarations_for }
+import ./merging { count_with }
 
 type Listed<D: Dialect> { dialect: read D }
 
@@ -24,30 +26,57 @@ Listed<D> is Dialect {
 }
 
 pub fn merge<D: Dialect>(dialect: D, take groups: List<Group<D>>) -> List<Group<D>> {
+  claim every group in result {
+    any given in old groups { given.selectors == group.selectors }
+  }
+
+  claim if have_sources(old groups) { have_sources(result) }
+
+  rules = as_rules(groups)
+  spec unmerged = rules
+  merged = merging.merge(Listed { dialect }, rules)
+  proof nothing_is_new(unmerged, merged)
+  as_groups(merged)
+}
+
+fn as_rules<D: Dialect>(take groups: List<Group<D>>) -> List<Rule<Listed<D>>> {
+  claim all_mirror(result, old groups)
+
   var rules = List<Rule<Listed<D>>>()
-  for group in take groups { rules.push(as_rule(group)) }
+  for at, group in take groups {
+    invariant all_mirror(rules, (old groups)[..at])
 
-  var merged = List<Group<D>>()
-  for rule in merging.merge(Listed { dialect }, rules) { merged.push(as_group(rule)) }
-  merged
+    rules.push(Rule {
+      conditions: group.conditions,
+      selector: group.selectors,
+      declarations: group.declarations.map(shared => {
+        Traced<Listed<D>> { declaration: shared.declaration, source: shared.sources }
+      }),
+    })
+  }
+
+  rules
 }
 
-fn as_rule<D: Dialect>(take group: Group<D>) -> Rule<Listed<D>> {
-  Rule {
-    conditions: group.conditions,
-    selector: group.selectors,
-    declarations: group.declarations.map(shared => {
-      Traced<Listed<D>> { declaration: shared.declaration, source: shared.sources }
-    }),
+fn as_groups<D: Dialect>(take rules: List<Rule<Listed<D>>>) -> List<Group<D>> {
+  claim all_mirror(old rules, result)
+
+  var groups = List<Group<D>>()
+  for at, rule in take rules {
+    invariant all_mirror((old rules)[..at], groups)
+
+    groups.push(Group {
+      conditions: rule.conditions,
+      selectors: rule.selector,
+      declarations: rule.declarations.map(traced => {
+        Shared<D> { declaration: traced.declaration, sources: traced.source }
+      }),
+    })
   }
+
+  groups
 }
 
-fn as_group<D: Dialect>(take rule: Rule<Listed<D>>) -> Group<D> {
-  Group {
-    conditions: rule.conditions,
-    selectors: rule.selector,
-    declarations: rule.declarations.map(traced => {
-      Shared<D> { declaration: traced.declaration, sources: traced.source }
-    }),
-  }
+pub spec fn have_sources<D: Dialect>(groups: [Group<D>]) -> Bool {
+  every group in groups { group.has_sources() }
 }

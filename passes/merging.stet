@@ -28,6 +28,8 @@ pub fn merge<D: Dialect>(dialect: D, take rules: List<Rule<D>>) -> List<Rule<D>>
     identical(declarations_for(result, target), declarations_for(old rules, target))
   }
 
+  claim every target: Target<D> { count_with(result, target) <= count_with(old rules, target) }
+
   var merger = Merger<D> { rules: [], last_with_target: Map(), setters: Setters() }
   for at, rule in take rules {
     // This is the condition of the claims on `add`.
@@ -44,6 +46,10 @@ pub fn merge<D: Dialect>(dialect: D, take rules: List<Rule<D>>) -> List<Rule<D>>
       identical(declarations_for(merger.rules, target), declarations_for((old rules)[..at], target))
     }
 
+    invariant every target: Target<D> {
+      count_with(merger.rules, target) <= count_with((old rules)[..at], target)
+    }
+
     merger.add(dialect, rule)
   }
 
@@ -57,6 +63,10 @@ fn Merger.add(edit self, dialect: D, take rule: Rule<D>) {
 
   claim total_size(@rules) <= total_size(old @rules) + (old rule).size()
   claim if are_consistent(dialect, old @rules + [old rule]) { are_consistent(dialect, @rules) }
+  claim every target: Target<D> {
+    count_with(@rules, target) <= count_with(old @rules + [old rule], target)
+  }
+
   claim if was_indexed { @is_indexed(dialect) }
   claim if was_indexed and is_fully_merged(dialect, old @rules) { is_fully_merged(dialect, @rules) }
   claim if was_indexed {
@@ -108,4 +118,8 @@ fn Merger.add(edit self, dialect: D, take rule: Rule<D>) {
     @last_with_target.put(target, @rules.size)
     @rules.push(rule)
   }
+}
+
+pub spec fn count_with<D: Dialect>(rules: [Rule<D>], target: Target<D>) -> Int {
+  rules.count(rule => rule.has_target(target))
 }

@@ -1,25 +1,47 @@
 // Lists the selectors of rules that have the same conditions and declarations, in one pass.
 
+part proofs/sharing
+
 import ../unnest { Cap, Group, Grouping, Rule, Shared }
 import ./setters { Setters }
 
 // All of a rule but its selector and its sources.
-type Body<D: Grouping> = (List<D.Condition>, List<D.Declaration>)
+type Body<D: Grouping of Key> = (List<D.Condition>, List<D.Declaration>)
 
-type Sharer<D: Grouping> {
+type Sharer<D: Grouping of Key> {
   groups: List<Group<D>>,
   // The position of the last group that has each body, apart from those of lone selectors.
   last_with_body: Map<Body<D>, Size>,
   setters: Setters<D>,
 }
+  claim every body, at in @last_with_body {
+    at < @groups.size and @groups[at].declarations.size == body.1.size
+  }
 
-pub fn share<D: Grouping>(dialect: D, take rules: List<Rule<D>>, cap: Cap?) -> List<Group<D>> {
+pub fn share<D: Grouping of Key>(
+  dialect: D,
+  take rules: List<Rule<D>>,
+  cap: Cap?,
+) -> List<Group<D>> {
+  claim every group in result { group.is_well_formed(dialect, cap) }
+
   var sharer = Sharer<D> { groups: [], last_with_body: Map(), setters: Setters() }
-  for rule in take rules { sharer.add(dialect, rule, cap) }
+  for rule in take rules {
+    // This is the condition of the claims on `add`.
+    invariant sharer.is_sound(dialect, cap)
+
+    sharer.add(dialect, rule, cap)
+  }
+
   sharer.groups
 }
 
+// Its claims are conditional for the same reason as the merger's.
 fn Sharer.add(edit self, dialect: D, take rule: Rule<D>, cap: Cap?) {
+  spec was_sound = (old self).is_sound(dialect, cap)
+
+  claim if was_sound { @is_sound(dialect, cap) }
+
   if not is_lone(dialect, rule.selector) {
     body = (rule.conditions, rule.declarations.map(traced => traced.declaration))
     if @last_with_body.get(body) is some(earlier)
@@ -37,20 +59,23 @@ fn Sharer.add(edit self, dialect: D, take rule: Rule<D>, cap: Cap?) {
   @groups.push(group_of(rule))
 }
 
-fn is_lone<D: Grouping>(dialect: D, selector: [D.Part]) -> Bool {
+fn is_lone<D: Grouping of Key>(dialect: D, selector: [D.Part]) -> Bool {
   selector.is_empty() or dialect.stands_alone(selector)
 }
 
-fn is_full<D: Grouping>(group: Group<D>, cap: Cap?) -> Bool {
+fn is_full<D: Grouping of Key>(group: Group<D>, cap: Cap?) -> Bool {
   cap is some(most) and group.selectors.size >= most
 }
 
-fn add_selector<D: Grouping>(edit group: Group<D>, take rule: Rule<D>) {
+fn add_selector<D: Grouping of Key>(edit group: Group<D>, take rule: Rule<D>) {
+  proved require group.declarations.size == rule.declarations.size
+  claim has_joined(old group, group, old rule)
+
   group.selectors.push(take rule.selector)
   for at, traced in rule.declarations { group.declarations[at].sources.push(traced.source) }
 }
 
-fn group_of<D: Grouping>(take rule: Rule<D>) -> Group<D> {
+fn group_of<D: Grouping of Key>(take rule: Rule<D>) -> Group<D> {
   Group {
     conditions: rule.conditions,
     selectors: [rule.selector],

@@ -136,11 +136,11 @@ fn is_in_the_way<D: Dialect>(dialect: D, groups: [Group<D>], moving: Group<D>) -
     .any(value => { dialect.properties(value).any(property => own.has(property)) })
 }
 
-fn is_lone<D: Grouping>(dialect: D, group: Group<D>) -> Bool {
+fn is_lone<D: Grouping of Key>(dialect: D, group: Group<D>) -> Bool {
   group.selectors.any(selector => selector.size == 0 or dialect.stands_alone(selector))
 }
 
-fn share<D: Grouping>(dialect: D, rules: [Rule<D>], cap: Int?) -> List<Group<D>> {
+fn share<D: Grouping of Key>(dialect: D, rules: [Rule<D>], cap: Int?) -> List<Group<D>> {
   var groups = List<Group<D>>()
   for rule in rules {
     own = Group<D> {
@@ -173,7 +173,7 @@ fn share<D: Grouping>(dialect: D, rules: [Rule<D>], cap: Int?) -> List<Group<D>>
   groups
 }
 
-pub fn group<D: Grouping>(dialect: D, rules: [Rule<D>], cap: Int?) -> List<Group<D>> {
+pub fn group<D: Grouping of Key>(dialect: D, rules: [Rule<D>], cap: Int?) -> List<Group<D>> {
   var groups = List<Group<D>>()
   for own in share(dialect, rules, cap) {
     nearest = groups.find_last_where(other => {
