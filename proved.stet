@@ -5,7 +5,7 @@
 part proofs/winners
 
 import ./meaning { Combination, Place, Scope, Section, pairs, weight }
-import ./unnest { Block, Dialect, Item, Rule, Traced, cascade }
+import ./unnest { Block, Cap, Dialect, Group, Grouping, Item, Rule, Traced, cascade }
 
 // What an engine is asked: who sets a property, where these conditions hold and these selectors
 // match, and no others do.
@@ -51,6 +51,35 @@ pub proof fn expanding_keeps_the_winner<D: Dialect>(
   if unnest.expand(dialect, blocks, limit) returns rules { winner_of_rules(dialect, query, rules) }
 }
 
+pub proof fn grouping_keeps_the_winner<D: Grouping of Key>(
+  dialect: D,
+  blocks: [Block<D>],
+  limit: Size,
+  cap: Cap?,
+  query: Query<D>,
+) {
+  require query.is_possible(dialect)
+  claim if unnest.group(dialect, blocks, limit, cap) returns groups {
+    identical(
+      query.group_winner(dialect, groups),
+      query.written_winner(dialect, blocks, dialect.joiner()),
+    )
+  }
+
+  expanding_keeps_the_winner(dialect, blocks, limit, query)
+}
+
+pub proof fn grouping_rules_keeps_the_winner<D: Grouping of Key>(
+  dialect: D,
+  rules: [Rule<D>],
+  cap: Cap?,
+  query: Query<D>,
+) {
+  claim if unnest.group_rules(dialect, rules, cap) returns groups {
+    identical(query.group_winner(dialect, groups), query.flat_winner(dialect, rules))
+  }
+}
+
 // The dialect doesn't call anything contradictory that applies here. It's never asked about a list
 // that repeats a condition, so it may say what it likes of one.
 pub spec fn Query.is_possible(self, dialect: D) -> Bool {
@@ -77,6 +106,21 @@ pub spec fn Query.flat_winner(self, dialect: D, rules: [Rule<D>]) -> Traced<D>? 
     .filter(each => @applies(each.conditions, each.selector))
     .last()
   winner.traced
+}
+
+// The last declaration that sets the property, in a group that applies.
+pub spec fn Query.group_winner(self, dialect: D, groups: [Group<D>]) -> Traced<D>? {
+  last = try groups.last()
+  @winner_in(dialect, last) else @group_winner(dialect, groups[..groups.size - 1])
+}
+
+// Its source is the one for the last selector that matches.
+pub spec fn Query.winner_in(self, dialect: D, group: Group<D>) -> Traced<D>? {
+  if not @meets(group.conditions) { return none }
+  at = try group.selectors.find_last_where(selector => @matched.has(selector))
+  shared =
+    try group.declarations.last_where(each => dialect.properties(each.declaration).has(@property))
+  Traced<D> { declaration: shared.declaration, source: try shared.sources.get(at) }
 }
 
 // The last declaration that was written for the property, in a block that applies.

@@ -3,7 +3,10 @@
 
 part proofs/group_merging
 
-import ../unnest { Dialect, Group, Rule, Shared, Target, Traced, declarations_for }
+import ../proved { Query }
+import ../unnest {
+  Contender, Dialect, Group, Rule, Shared, Target, Traced, cascade, declarations_for,
+}
 import ./merging { count_with }
 
 type Listed<D: Dialect> { dialect: read D }
@@ -31,12 +34,29 @@ pub fn merge<D: Dialect>(dialect: D, take groups: List<Group<D>>) -> List<Group<
   }
 
   claim if have_sources(old groups) { have_sources(result) }
+  claim if have_sources(old groups) {
+    every query: Query<D> {
+      identical(query.group_winner(dialect, result), query.group_winner(dialect, old groups))
+    }
+  }
 
   rules = as_rules(groups)
   spec unmerged = rules
   merged = merging.merge(Listed { dialect }, rules)
+  spec after = merged
   proof nothing_is_new(unmerged, merged)
-  as_groups(merged)
+  regrouped = as_groups(merged)
+  proof if have_sources(old groups) {
+    prove have_sources(regrouped)
+    prove every query: Query<D> {
+      identical(query.group_winner(dialect, regrouped), query.group_winner(dialect, old groups))
+    } by {
+      winner_of_groups(Listed { dialect }, query, unmerged, old groups)
+      winner_of_groups(Listed { dialect }, query, after, regrouped)
+    }
+  }
+
+  regrouped
 }
 
 fn as_rules<D: Dialect>(take groups: List<Group<D>>) -> List<Rule<Listed<D>>> {

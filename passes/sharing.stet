@@ -2,7 +2,8 @@
 
 part proofs/sharing
 
-import ../unnest { Cap, Group, Grouping, Rule, Shared }
+import ../proved { Query }
+import ../unnest { Cap, Group, Grouping, Rule, Shared, Traced, cascade }
 import ./setters { Setters }
 
 // All of a rule but its selector and its sources.
@@ -24,11 +25,29 @@ pub fn share<D: Grouping of Key>(
   cap: Cap?,
 ) -> List<Group<D>> {
   claim every group in result { group.is_well_formed(dialect, cap) }
+  claim every query: Query<D> {
+    identical(query.group_winner(dialect, result), query.flat_winner(dialect, old rules))
+  }
 
   var sharer = Sharer<D> { groups: [], last_with_body: Map(), setters: Setters() }
-  for rule in take rules {
+  for at, rule in take rules {
     // This is the condition of the claims on `add`.
     invariant sharer.is_sound(dialect, cap)
+    invariant every query: Query<D> {
+      identical(
+        query.group_winner(dialect, sharer.groups),
+        query.flat_winner(dialect, (old rules)[..at]),
+      )
+    }
+
+    prove every query: Query<D> {
+      identical(
+        query.flat_winner(dialect, (old rules)[..at + 1]),
+        winner_of(dialect, query, rule) else query.flat_winner(dialect, (old rules)[..at]),
+      )
+    } by {
+      last_rule_wins(dialect, query, (old rules)[..at + 1])
+    }
 
     sharer.add(dialect, rule, cap)
   }
@@ -41,6 +60,14 @@ fn Sharer.add(edit self, dialect: D, take rule: Rule<D>, cap: Cap?) {
   spec was_sound = (old self).is_sound(dialect, cap)
 
   claim if was_sound { @is_sound(dialect, cap) }
+  claim if was_sound {
+    every query: Query<D> {
+      identical(
+        query.group_winner(dialect, @groups),
+        winner_of(dialect, query, old rule) else query.group_winner(dialect, old @groups),
+      )
+    }
+  }
 
   if not is_lone(dialect, rule.selector) {
     body = (rule.conditions, rule.declarations.map(traced => traced.declaration))
@@ -49,6 +76,7 @@ fn Sharer.add(edit self, dialect: D, take rule: Rule<D>, cap: Cap?) {
         and not @setters.blocks(dialect, rule, earlier) {
       // That group already sets all of this rule's properties, so there's nothing to record.
       add_selector(edit @groups[earlier], rule)
+      proof if was_sound { joining(dialect, old @groups, @groups, earlier, old rule) }
       return
     }
 
@@ -57,6 +85,7 @@ fn Sharer.add(edit self, dialect: D, take rule: Rule<D>, cap: Cap?) {
 
   @setters.record(dialect, rule, @groups.size)
   @groups.push(group_of(rule))
+  proof starting(dialect, @groups[@groups.size - 1], old rule)
 }
 
 fn is_lone<D: Grouping of Key>(dialect: D, selector: [D.Part]) -> Bool {
@@ -76,6 +105,8 @@ fn add_selector<D: Grouping of Key>(edit group: Group<D>, take rule: Rule<D>) {
 }
 
 fn group_of<D: Grouping of Key>(take rule: Rule<D>) -> Group<D> {
+  claim is_only(result, old rule)
+
   Group {
     conditions: rule.conditions,
     selectors: [rule.selector],

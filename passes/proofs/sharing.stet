@@ -4,9 +4,21 @@ part of sharing
 
 spec fn Sharer.is_sound(self, dialect: D, cap: Cap?) -> Bool {
   (every group in @groups { group.is_well_formed(dialect, cap) })
+    and every _, last in @setters.last { last < @groups.size }
     and every body, at in @last_with_body {
       at < @groups.size and is_open_to(dialect, @groups[at], body)
     }
+    and every at, group in @groups {
+      every property: D.Property {
+        if sets(dialect, group, property) {
+          @setters.last.get(property) is some(last) and at <= last
+        }
+      }
+    }
+}
+
+spec fn sets<D: Grouping of Key>(dialect: D, group: Group<D>, property: D.Property) -> Bool {
+  any shared in group.declarations { dialect.properties(shared.declaration).has(property) }
 }
 
 // The group has this body, and no lone selector.
@@ -29,4 +41,132 @@ spec fn has_joined<D: Grouping of Key>(before: Group<D>, after: Group<D>, rule: 
       shared.declaration == before.declarations[at].declaration
         and shared.sources == before.declarations[at].sources + [rule.declarations[at].source]
     }
+}
+
+// The group is made of this rule alone.
+spec fn is_only<D: Grouping of Key>(group: Group<D>, rule: Rule<D>) -> Bool {
+  group.selectors == [rule.selector]
+    and is_like(group, rule)
+    and every at, shared in group.declarations { shared.sources == [rule.declarations[at].source] }
+}
+
+spec fn is_like<D: Grouping of Key>(group: Group<D>, rule: Rule<D>) -> Bool {
+  group.conditions == rule.conditions
+    and group.declarations.size == rule.declarations.size
+    and every at, shared in group.declarations {
+      shared.declaration == rule.declarations[at].declaration
+    }
+}
+
+spec fn winner_of<D: Grouping of Key>(dialect: D, query: Query<D>, rule: Rule<D>) -> Traced<D>? {
+  if not query.applies(rule.conditions, rule.selector) { return none }
+  rule.declarations.last_where(each => dialect.properties(each.declaration).has(query.property))
+}
+
+proof fn last_rule_wins<D: Grouping of Key>(dialect: D, query: Query<D>, rules: [Rule<D>]) {
+  require rules.size > 0
+
+  spec rule = rules[rules.size - 1]
+  spec earlier = rules[..rules.size - 1]
+
+  claim identical(
+    query.flat_winner(dialect, rules),
+    winner_of(dialect, query, rule) else query.flat_winner(dialect, earlier),
+  )
+
+  own = rule.contenders(dialect, query.property)
+  filter_join(
+    cascade(dialect, earlier, query.property),
+    own,
+    each => query.applies(each.conditions, each.selector),
+  )
+  if query.applies(rule.conditions, rule.selector) {
+    filter_all(own, each => query.applies(each.conditions, each.selector))
+  } else {
+    filter_none(own, each => query.applies(each.conditions, each.selector))
+  }
+}
+
+proof fn starting<D: Grouping of Key>(dialect: D, group: Group<D>, rule: Rule<D>) {
+  require is_only(group, rule)
+  claim every query: Query<D> {
+    identical(query.winner_in(dialect, group), winner_of(dialect, query, rule))
+  }
+
+  claim every property: D.Property {
+    sets(dialect, group, property) == rule.sets(dialect, property)
+  }
+}
+
+proof fn joining<D: Grouping of Key>(
+  dialect: D,
+  before: [Group<D>],
+  after: [Group<D>],
+  at: Int,
+  rule: Rule<D>,
+) {
+  require 0 <= at < before.size, after.size == before.size
+  require identical(after, before.with_item_at(at, after[at]))
+  require before[at].has_sources(),
+    is_like(before[at], rule),
+    has_joined(before[at], after[at], rule)
+  require every later in at + 1..before.size {
+    every property: D.Property {
+      not (rule.sets(dialect, property) and sets(dialect, before[later], property))
+    }
+  }
+
+  claim every query: Query<D> {
+    identical(
+      query.group_winner(dialect, after),
+      winner_of(dialect, query, rule) else query.group_winner(dialect, before),
+    )
+  } by {
+    joining_keeps_the_winner(dialect, query, before, after, at, rule)
+  }
+}
+
+proof fn joining_keeps_the_winner<D: Grouping of Key>(
+  dialect: D,
+  query: Query<D>,
+  before: [Group<D>],
+  after: [Group<D>],
+  at: Int,
+  rule: Rule<D>,
+) {
+  require 0 <= at < before.size, after.size == before.size
+  require identical(after, before.with_item_at(at, after[at]))
+  require before[at].has_sources(),
+    is_like(before[at], rule),
+    has_joined(before[at], after[at], rule)
+  require if rule.sets(dialect, query.property) {
+    every later in at + 1..before.size { not sets(dialect, before[later], query.property) }
+  }
+
+  claim identical(
+    query.group_winner(dialect, after),
+    winner_of(dialect, query, rule) else query.group_winner(dialect, before),
+  )
+
+  last = before.size - 1
+  if at < last {
+    joining_keeps_the_winner(dialect, query, before[..last], after[..last], at, rule)
+  } else {
+    last_selector_wins(dialect, query, before[at], after[at], rule)
+    prove identical(after[..last], before[..last])
+  }
+}
+
+proof fn last_selector_wins<D: Grouping of Key>(
+  dialect: D,
+  query: Query<D>,
+  before: Group<D>,
+  after: Group<D>,
+  rule: Rule<D>,
+) {
+  require before.has_sources(), is_like(before, rule), has_joined(before, after, rule)
+  claim identical(
+    query.winner_in(dialect, after),
+    winner_of(dialect, query, rule) else query.winner_in(dialect, before),
+  )
 }
