@@ -222,6 +222,15 @@ pub fn group<D: Grouping of Key>(
     every each in result { each.is_well_formed(dialect, cap) }
   }
 
+  claim if succeeds { ungrouped_size(result) <= limit }
+  claim if expand(dialect, blocks, limit) returns rules {
+    succeeds and every target: Target<D> {
+      every traced: Traced<D> {
+        times_given(result, target, traced) == declarations_for(rules, target).count_of(traced)
+      }
+    }
+  }
+
   group_rules(dialect, expand(dialect, blocks, limit), cap)
 }
 
@@ -235,6 +244,12 @@ pub fn group_rules<D: Grouping of Key>(
   cap: Cap? = none,
 ) -> List<Group<D>> {
   claim every each in result { each.is_well_formed(dialect, cap) }
+  claim ungrouped_size(result) <= total_size(old rules)
+  claim every target: Target<D> {
+    every traced: Traced<D> {
+      times_given(result, target, traced) == declarations_for(old rules, target).count_of(traced)
+    }
+  }
 
   group_merging.merge(dialect, sharing.share(dialect, rules, cap))
 }
@@ -336,4 +351,50 @@ pub spec fn may_be_listed<D: Grouping of Key>(
 
 pub spec fn Group.has_sources(self) -> Bool {
   every shared in @declarations { shared.sources.size == @selectors.size }
+}
+
+// The size that the groups would have, if each were written out as a rule for each selector.
+pub spec fn ungrouped_size<D: Dialect>(groups: [Group<D>]) -> Int {
+  groups.sum(group => group.ungrouped_size())
+}
+
+pub spec fn Group.ungrouped_size(self) -> Int {
+  @selectors.sum(selector => 1 + @conditions.size + selector.size)
+    + @declarations.sum(shared => shared.sources.size)
+}
+
+// How many times the groups give this declaration, from this source, to a target.
+pub spec fn times_given<D: Grouping of Key>(
+  groups: [Group<D>],
+  target: Target<D>,
+  traced: Traced<D>,
+) -> Int {
+  groups.sum(group => group.times_given(target, traced))
+}
+
+pub spec fn Group.times_given<D: Grouping of Key>(
+  self,
+  target: Target<D>,
+  traced: Traced<D>,
+) -> Int {
+  if @conditions != target.0 { return 0 }
+  @declarations.sum(shared => {
+    if shared.declaration != traced.declaration { return 0 }
+    times_paired(@selectors, shared.sources, target.1, traced.source)
+  })
+}
+
+// How many positions have both this selector and this source.
+pub spec fn times_paired<Part: Key, Source: Key>(
+  selectors: [List<Part>],
+  sources: [Source],
+  selector: List<Part>,
+  source: Source,
+) -> Int {
+  claim result >= 0
+
+  last = selectors.size - 1
+  if last < 0 or sources.size != selectors.size { return 0 }
+  times_paired(selectors[..last], sources[..last], selector, source)
+    + if selectors[last] == selector and sources[last] == source { 1 } else { 0 }
 }

@@ -5,7 +5,8 @@ part proofs/group_merging
 
 import ../proved { Query }
 import ../unnest {
-  Contender, Dialect, Group, Rule, Shared, Target, Traced, cascade, declarations_for,
+  Contender, Dialect, Group, Grouping, Rule, Shared, Target, Traced, cascade, declarations_for,
+  times_given, times_paired, ungrouped_size,
 }
 import ./merging { count_with }
 
@@ -28,7 +29,7 @@ Listed<D> is Dialect {
   }
 }
 
-pub fn merge<D: Dialect>(dialect: D, take groups: List<Group<D>>) -> List<Group<D>> {
+pub fn merge<D: Grouping of Key>(dialect: D, take groups: List<Group<D>>) -> List<Group<D>> {
   claim every group in result {
     any given in old groups { given.selectors == group.selectors }
   }
@@ -40,12 +41,21 @@ pub fn merge<D: Dialect>(dialect: D, take groups: List<Group<D>>) -> List<Group<
     }
   }
 
+  claim ungrouped_size(result) <= ungrouped_size(old groups)
+  claim every target: Target<D> {
+    every traced: Traced<D> {
+      times_given(result, target, traced) == times_given(old groups, target, traced)
+    }
+  }
+
   rules = as_rules(groups)
   spec unmerged = rules
   merged = merging.merge(Listed { dialect }, rules)
   spec after = merged
   proof nothing_is_new(unmerged, merged)
   regrouped = as_groups(merged)
+  proof size_shrinks(unmerged, after, old groups, regrouped)
+  proof counts_stay(unmerged, after, old groups, regrouped)
   proof if have_sources(old groups) {
     prove have_sources(regrouped)
     prove every query: Query<D> {

@@ -3,7 +3,10 @@
 part proofs/sharing
 
 import ../proved { Query }
-import ../unnest { Cap, Group, Grouping, Rule, Shared, Traced, cascade }
+import ../unnest {
+  Cap, Group, Grouping, Rule, Shared, Target, Traced, cascade, declarations_for, times_given,
+  times_paired, total_size, ungrouped_size,
+}
 import ./setters { Setters }
 
 // All of a rule but its selector and its sources.
@@ -29,6 +32,13 @@ pub fn share<D: Grouping of Key>(
     identical(query.group_winner(dialect, result), query.flat_winner(dialect, old rules))
   }
 
+  claim ungrouped_size(result) == total_size(old rules)
+  claim every target: Target<D> {
+    every traced: Traced<D> {
+      times_given(result, target, traced) == declarations_for(old rules, target).count_of(traced)
+    }
+  }
+
   var sharer = Sharer<D> { groups: [], last_with_body: Map(), setters: Setters() }
   for at, rule in take rules {
     // This is the condition of the claims on `add`.
@@ -38,6 +48,14 @@ pub fn share<D: Grouping of Key>(
         query.group_winner(dialect, sharer.groups),
         query.flat_winner(dialect, (old rules)[..at]),
       )
+    }
+
+    invariant ungrouped_size(sharer.groups) == total_size((old rules)[..at])
+    invariant every target: Target<D> {
+      every traced: Traced<D> {
+        times_given(sharer.groups, target, traced)
+          == declarations_for((old rules)[..at], target).count_of(traced)
+      }
     }
 
     prove every query: Query<D> {
@@ -66,6 +84,19 @@ fn Sharer.add(edit self, dialect: D, take rule: Rule<D>, cap: Cap?) {
         query.group_winner(dialect, @groups),
         winner_of(dialect, query, old rule) else query.group_winner(dialect, old @groups),
       )
+    }
+  }
+
+  claim if was_sound {
+    ungrouped_size(@groups) == ungrouped_size(old @groups) + (old rule).size()
+  }
+
+  claim if was_sound {
+    every target: Target<D> {
+      every traced: Traced<D> {
+        times_given(@groups, target, traced)
+          == times_given(old @groups, target, traced) + times_in(old rule, target, traced)
+      }
     }
   }
 

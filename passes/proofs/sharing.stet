@@ -96,6 +96,15 @@ proof fn starting<D: Grouping of Key>(dialect: D, group: Group<D>, rule: Rule<D>
   claim every property: D.Property {
     sets(dialect, group, property) == rule.sets(dialect, property)
   }
+
+  claim group.ungrouped_size() == rule.size()
+  claim every target: Target<D> {
+    every traced: Traced<D> {
+      group.times_given(target, traced) == times_in(rule, target, traced)
+    }
+  } by {
+    first_selector_counts(group, rule, target, traced)
+  }
 }
 
 proof fn joining<D: Grouping of Key>(
@@ -123,6 +132,19 @@ proof fn joining<D: Grouping of Key>(
     )
   } by {
     joining_keeps_the_winner(dialect, query, before, after, at, rule)
+  }
+
+  claim ungrouped_size(after) == ungrouped_size(before) + rule.size() by {
+    size_grows(before[at], after[at], rule)
+  }
+
+  claim every target: Target<D> {
+    every traced: Traced<D> {
+      times_given(after, target, traced)
+        == times_given(before, target, traced) + times_in(rule, target, traced)
+    }
+  } by {
+    last_selector_counts(before[at], after[at], rule, target, traced)
   }
 }
 
@@ -169,4 +191,58 @@ proof fn last_selector_wins<D: Grouping of Key>(
     query.winner_in(dialect, after),
     winner_of(dialect, query, rule) else query.winner_in(dialect, before),
   )
+}
+
+spec fn times_in<D: Grouping of Key>(rule: Rule<D>, target: Target<D>, traced: Traced<D>) -> Int {
+  if rule.has_target(target) { rule.declarations.count_of(traced) } else { 0 }
+}
+
+proof fn first_selector_counts<D: Grouping of Key>(
+  group: Group<D>,
+  rule: Rule<D>,
+  target: Target<D>,
+  traced: Traced<D>,
+) {
+  require is_only(group, rule)
+  decreases rule.declarations.size
+  claim group.times_given(target, traced) == times_in(rule, target, traced)
+
+  last = rule.declarations.size - 1
+  if last >= 0 {
+    first_selector_counts(
+      Group { ..group, declarations: group.declarations[..last] },
+      Rule { ..rule, declarations: rule.declarations[..last] },
+      target,
+      traced,
+    )
+  }
+}
+
+proof fn last_selector_counts<D: Grouping of Key>(
+  before: Group<D>,
+  after: Group<D>,
+  rule: Rule<D>,
+  target: Target<D>,
+  traced: Traced<D>,
+) {
+  require before.has_sources(), is_like(before, rule), has_joined(before, after, rule)
+  decreases rule.declarations.size
+  claim after.times_given(target, traced)
+    == before.times_given(target, traced) + times_in(rule, target, traced)
+
+  last = rule.declarations.size - 1
+  if last >= 0 {
+    last_selector_counts(
+      Group { ..before, declarations: before.declarations[..last] },
+      Group { ..after, declarations: after.declarations[..last] },
+      Rule { ..rule, declarations: rule.declarations[..last] },
+      target,
+      traced,
+    )
+  }
+}
+
+proof fn size_grows<D: Grouping of Key>(before: Group<D>, after: Group<D>, rule: Rule<D>) {
+  require is_like(before, rule), has_joined(before, after, rule)
+  claim after.ungrouped_size() == before.ungrouped_size() + rule.size()
 }
