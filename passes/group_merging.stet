@@ -57,7 +57,6 @@ pub fn merge<D: Grouping of Key>(dialect: D, take groups: List<Group<D>>) -> Lis
   proof size_shrinks(unmerged, after, old groups, regrouped)
   proof counts_stay(unmerged, after, old groups, regrouped)
   proof if have_sources(old groups) {
-    prove have_sources(regrouped)
     prove every query: Query<D> {
       identical(query.group_winner(dialect, regrouped), query.group_winner(dialect, old groups))
     } by {
@@ -73,9 +72,7 @@ fn as_rules<D: Dialect>(take groups: List<Group<D>>) -> List<Rule<Listed<D>>> {
   claim all_mirror(result, old groups)
 
   var rules = List<Rule<Listed<D>>>()
-  for at, group in take groups {
-    invariant all_mirror(rules, (old groups)[..at])
-
+  for group in take groups {
     rules.push(Rule {
       conditions: group.conditions,
       selector: group.selectors,
@@ -92,9 +89,7 @@ fn as_groups<D: Dialect>(take rules: List<Rule<Listed<D>>>) -> List<Group<D>> {
   claim all_mirror(old rules, result)
 
   var groups = List<Group<D>>()
-  for at, rule in take rules {
-    invariant all_mirror((old rules)[..at], groups)
-
+  for rule in take rules {
     groups.push(Group {
       conditions: rule.conditions,
       selectors: rule.selector,

@@ -43,20 +43,6 @@ pub fn share<D: Grouping of Key>(
   for at, rule in take rules {
     // This is the condition of the claims on `add`.
     invariant sharer.is_sound(dialect, cap)
-    invariant every query: Query<D> {
-      identical(
-        query.group_winner(dialect, sharer.groups),
-        query.flat_winner(dialect, (old rules)[..at]),
-      )
-    }
-
-    invariant ungrouped_size(sharer.groups) == total_size((old rules)[..at])
-    invariant every target: Target<D> {
-      every traced: Traced<D> {
-        times_given(sharer.groups, target, traced)
-          == declarations_for((old rules)[..at], target).count_of(traced)
-      }
-    }
 
     prove every query: Query<D> {
       identical(

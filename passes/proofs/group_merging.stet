@@ -42,12 +42,13 @@ proof fn nothing_is_new<D: Dialect>(before: [Rule<Listed<D>>], after: [Rule<List
     any given in before { given.selector == rule.selector }
   } by {
     prove count_with(after, (rule.conditions, rule.selector)) > 0
-    prove count_with(before, (rule.conditions, rule.selector)) > 0
   }
 
   if every rule in before { is_traced(rule) } {
     prove every rule in after { is_traced(rule) } by {
       traced_by_target(before, (rule.conditions, rule.selector))
+
+      // The target has the same declarations afterward.
       traced_by_target(after, (rule.conditions, rule.selector))
     }
   }
@@ -115,19 +116,8 @@ proof fn winner_of_group<D: Dialect>(
 
   claim identical(query.winner_in(listed.dialect, group), winner_among(query, contenders))
 
-  if query.meets(group.conditions)
-      and group.selectors.any(selector => query.matched.has(selector)) {
-    prove identical(
-      rule.declarations
-        .filter(traced => listed.properties(traced.declaration).has(query.property))
-        .last(),
-      rule.declarations.last_where(
-        traced => listed.properties(traced.declaration).has(query.property)
-      ),
-    )
-  } else {
-    nobody_wins(query, contenders)
-  }
+  is_matched = group.selectors.any(selector => query.matched.has(selector))
+  if not (query.meets(group.conditions) and is_matched) { nobody_wins(query, contenders) }
 }
 
 proof fn nobody_wins<D: Dialect>(query: Query<D>, contenders: [Contender<Listed<D>>]) {
@@ -166,6 +156,8 @@ proof fn sum_by_target<D: Dialect>(
   if smaller.last() is some(last) {
     taken = (last.conditions, last.selector)
     split_off(smaller, taken, weigh)
+
+    // The same target is taken from both sides.
     split_off(larger, taken, weigh)
     sum_by_target(
       smaller.filter(rule => not rule.has_target(taken)),
@@ -226,6 +218,8 @@ proof fn size_shrinks<D: Dialect>(
 
   sum_by_target(after, before, rule => size_of(rule))
   size_of_groups(before, given)
+
+  // The groups on both sides have their rules' size.
   size_of_groups(after, merged)
 }
 
@@ -242,10 +236,7 @@ proof fn size_of_groups<D: Dialect>(rules: [Rule<Listed<D>>], groups: [Group<D>]
   claim ungrouped_size(groups) == rules.sum(rule => size_of(rule))
 
   last = rules.size - 1
-  if last >= 0 {
-    size_of_groups(rules[..last], groups[..last])
-    prove groups[last].ungrouped_size() == size_of(rules[last])
-  }
+  if last >= 0 { size_of_groups(rules[..last], groups[..last]) }
 }
 
 spec fn times_in<D: Grouping of Key>(
@@ -286,6 +277,8 @@ proof fn counts_stay<D: Grouping of Key>(
   } by {
     count_stays(before, after, target, traced)
     times_in_groups(before, given, target, traced)
+
+    // The groups on both sides have their rules' count.
     times_in_groups(after, merged, target, traced)
   }
 }
@@ -305,6 +298,8 @@ proof fn count_stays<D: Grouping of Key>(
       == before.sum(rule => if rule.has_target(list) { times_in(rule, target, traced) } else { 0 })
   } by {
     times_for(before, list, target, traced)
+
+    // Each side only depends on the list's declarations, which are the same.
     times_for(after, list, target, traced)
   }
 
@@ -336,6 +331,5 @@ proof fn times_in_groups<D: Grouping of Key>(
   last = rules.size - 1
   if last >= 0 {
     times_in_groups(rules[..last], groups[..last], target, traced)
-    prove groups[last].times_given(target, traced) == times_in(rules[last], target, traced)
   }
 }

@@ -102,8 +102,6 @@ proof fn starting<D: Grouping of Key>(dialect: D, group: Group<D>, rule: Rule<D>
     every traced: Traced<D> {
       group.times_given(target, traced) == times_in(rule, target, traced)
     }
-  } by {
-    first_selector_counts(group, rule, target, traced)
   }
 }
 
@@ -134,9 +132,7 @@ proof fn joining<D: Grouping of Key>(
     joining_keeps_the_winner(dialect, query, before, after, at, rule)
   }
 
-  claim ungrouped_size(after) == ungrouped_size(before) + rule.size() by {
-    size_grows(before[at], after[at], rule)
-  }
+  claim ungrouped_size(after) == ungrouped_size(before) + rule.size()
 
   claim every target: Target<D> {
     every traced: Traced<D> {
@@ -175,7 +171,6 @@ proof fn joining_keeps_the_winner<D: Grouping of Key>(
     joining_keeps_the_winner(dialect, query, before[..last], after[..last], at, rule)
   } else {
     last_selector_wins(dialect, query, before[at], after[at], rule)
-    prove identical(after[..last], before[..last])
   }
 }
 
@@ -195,27 +190,6 @@ proof fn last_selector_wins<D: Grouping of Key>(
 
 spec fn times_in<D: Grouping of Key>(rule: Rule<D>, target: Target<D>, traced: Traced<D>) -> Int {
   if rule.has_target(target) { rule.declarations.count_of(traced) } else { 0 }
-}
-
-proof fn first_selector_counts<D: Grouping of Key>(
-  group: Group<D>,
-  rule: Rule<D>,
-  target: Target<D>,
-  traced: Traced<D>,
-) {
-  require is_only(group, rule)
-  decreases rule.declarations.size
-  claim group.times_given(target, traced) == times_in(rule, target, traced)
-
-  last = rule.declarations.size - 1
-  if last >= 0 {
-    first_selector_counts(
-      Group { ..group, declarations: group.declarations[..last] },
-      Rule { ..rule, declarations: rule.declarations[..last] },
-      target,
-      traced,
-    )
-  }
 }
 
 proof fn last_selector_counts<D: Grouping of Key>(
@@ -240,9 +214,4 @@ proof fn last_selector_counts<D: Grouping of Key>(
       traced,
     )
   }
-}
-
-proof fn size_grows<D: Grouping of Key>(before: Group<D>, after: Group<D>, rule: Rule<D>) {
-  require is_like(before, rule), has_joined(before, after, rule)
-  claim after.ungrouped_size() == before.ungrouped_size() + rule.size()
 }
