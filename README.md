@@ -1,6 +1,6 @@
 # unnest
 
-A Stet package that expands nested blocks of selectors, conditions and declarations into a flat list of rules, in which later rules win. It works on your own types, so it suits style sheets, routing tables and the like. Parsing and printing are up to you.
+A Stet package that expands nested blocks of selectors, conditions and declarations into a flat list of rules, in which later rules win. It works on your own types, so it suits style sheets, routing tables and the like. Parsing and printing are up to you. If your engine accepts lists of selectors, it can give you [groups](#groups) instead.
 
     a, b {                          a { color: red; gap: 0 }
       color: red                    b { color: red; gap: 0 }
@@ -72,6 +72,8 @@ That prints the four rules above. [demo/main.stet](demo/main.stet) does the same
 | `flatten(dialect, blocks, limit)` | Expands, and then merges. |
 | `expand(dialect, blocks, limit)` | Only expands. |
 | `merge(dialect, rules)` | Only merges. |
+| `group(dialect, blocks, limit, cap)` | Expands, and then groups. The cap is optional. |
+| `group_rules(dialect, rules, cap)` | Only groups. |
 | `expanded_size(dialect, blocks)` | Returns the least limit that allows these blocks, without expanding them. |
 | `rule.sources()` | Lists the blocks that a rule came from. Each of its declarations also has its own `source`. |
 
@@ -90,6 +92,71 @@ An expansion fails with `TooLarge { size, limit }` if it's over the limit, and w
 - **Cost.** Counting, and so refusing, is linear in the input. The rest is linear in the size, apart from your dialect's functions and values. A million small rules have a size of 4 million, and take about half a second and 350 MB.
 - **Long values.** The limit counts values and not their bytes, and each rule gets its own copies. So with the example's dialect and limit, one part of 50 KB can be multiplied to 3 GB. If you don't trust the input, limit the length of each part, condition, declaration and source as you parse it, or keep them in a `Frozen`, whose copies share one value. Merging still reads every part and condition in full.
 
+## Groups
+
+A group has one list of conditions, one or more selectors, and declarations. It applies when its conditions hold and any of its selectors matches, and later groups win. To get groups, add a line for `Grouping` to your dialect:
+
+```stet
+import local/unnest { Block, Dialect, Grouping }
+
+data Style { property: Text, value: Text }
+data Css {}
+
+Css is Dialect {
+  Part = Text
+  Condition = Text
+  Declaration = Style
+  Property = Text
+  Source = Int
+
+  fn properties(self, style: Style) -> List<Text> { [style.property] }
+  fn is_contradictory(self, _conditions: [Text], _selector: [Text]) -> Bool { false }
+}
+
+// If no selector has to stand alone, `Css is Grouping {}` is enough.
+Css is Grouping {
+  // A browser throws away a whole list for one selector that it doesn't know.
+  fn stands_alone(self, selector: [Text]) -> Bool { selector.any(part => part.starts_with("::-")) }
+}
+
+fn red(source: Int, names: [Text]) -> Block<Css> {
+  Block {
+    source,
+    selectors: names.map(name => [:part(name)]),
+    items: [:declaration(Style { property: "color", value: "red" })],
+  }
+}
+
+fn main() {
+  blocks = [red(1, ["a", "b"]), red(2, ["c", "::-moz-selection"])]
+  for group in unnest.group(Css {}, blocks, limit: 100_000, cap: 4096) {
+    selectors = group.selectors.map(selector => selector.join(""))
+    styles = group.declarations.map(each => {
+      "{each.declaration.property}: {each.declaration.value} from {each.sources}"
+    })
+
+    Console.print("{selectors.join(", ")} \{ {styles.join("; ")} }")
+  }
+}
+```
+
+That prints:
+
+    a, b, c { color: red from [1, 1, 2] }
+    ::-moz-selection { color: red from [2] }
+
+Groups are made in two steps. From blocks, they start with what `expand` returns, so the size, the limit and both refusals are those of `flatten`.
+
+1. **Share.** In order, each rule adds its selector to the end of the nearest earlier group that has the same conditions and the same declarations, each in the same order, whatever their sources. It starts a new group instead if there's none, if that one is full, or if a later group sets a property that the rule sets. A selector that's already listed is listed again.
+2. **Merge.** Then groups that have the same conditions and the same selectors, each in the same order, merge as rules do.
+
+- **Sources.** A declaration's `sources[i]` is its block for the group's `selectors[i]`. Where several selectors match, the last one's is the source that wins.
+- **Lone selectors.** The empty selector always stands alone, and so does any that your `stands_alone` picks. Its rule starts a new group, which no later rule joins or counts as its nearest. That group still merges.
+- **The cap** is the most selectors that a group may have, counting repeats. By default there's none. A `Cap` can't be below 1: such a literal doesn't build, and any other such Int panics. So check a number from outside first, as in `cap = Cap.of(n) else fail …`. With a cap of 1, the groups are the rules that `flatten` gives.
+- **Declarations are compared by value,** so to be grouped they have to be a `Key`. A float isn't one, so keep its text or its bits. The calls that don't group ask nothing of the kind.
+- **Rules that you already have** group best if they haven't been merged, since merging makes the rules of one block differ.
+- **Cost.** It's linear in the size, and reads every declaration in full. A million small rules take a fifth of a second if they make one group, and about a second and 800 MB if they make a million.
+
 ## What's proved
 
 These hold for any dialect whose functions return. [meaning.stet](meaning.stet) says what nested blocks stand for, in definitions that share no code with the package.
@@ -101,6 +168,10 @@ These hold for any dialect whose functions return. [meaning.stet](meaning.stet) 
 - **The last declaration that applies wins.** Whichever conditions hold and selectors match, the flat rules give a property to the same declaration as reading the nested blocks does ([proved.stet](proved.stet)).
 - **`expanded_size` is the size of the blocks as they were written,** as described above, or the largest Int if that doesn't fit. The rules that come out are never larger than the limit, and the pass that builds them doesn't start until the size is known to be within it.
 - **There are just two refusals.** You get `NoParent`, for the first such block, exactly when a selector refers to a parent that it doesn't have. Otherwise you get `TooLarge` exactly when the size is over the limit.
+- **Grouping never changes what wins.** Whichever conditions hold and selectors match, groups give a property to the same declaration, from the same source, as the flat rules or the nested blocks that they were made from.
+- **Grouping loses and adds nothing.** Each selector, under each list of conditions, has each declaration from each source as many times as it did. Their order may differ.
+- **A group has at least one selector and no more than the cap,** a lone selector is never listed with another, and each declaration has a source for each selector.
+- **`group` refuses just what `flatten` does,** with the same failures. Its groups would fit the limit even if each were written out as a rule for each selector.
 - **The package's own code ends,** and has no index out of range and no overflow.
 
 The proofs stop at your dialect. They trust `properties` to list all that a declaration sets, and `is_contradictory` not to rule out something that can apply. [demo/proved.stet](demo/proved.stet) proves the second of the demo's dialect, for every request. The reading of nested blocks in proved.stet takes its selectors from meaning.stet, so it's a second opinion on order, conditions, dropping and merging, but not on how parents are substituted.
@@ -109,7 +180,9 @@ The proofs stop at your dialect. They trust `properties` to list all that a decl
 
 - That meaning.stet says what this page does. Examples cover each point above, and generated blocks and dialects are compared with plain models that are written apart from it.
 - The order of merged rules that don't compete for a property, the order of `rule.sources()`, and the failures' messages.
-- Time and depth. test/large.stet runs a million rules, and blocks that are nested 200,000 deep. Their memory was only measured by hand, and a limit that's too generous can still use it up.
+- That groups are just those that the two steps give, and so that any sharing or merging of them happens at all. Examples cover each point, and generated rules and blocks are compared with a plain model.
+- That a declaration which you wrote once comes out of `group` at most once for each combination of the conditions around it, unless a lone selector or the cap splits its group. Also that a cap of 1 gives the rules of `flatten`.
+- Time and depth. test/large.stet flattens and groups a million rules, and runs blocks that are nested 200,000 deep. Their memory was only measured by hand, and a limit that's too generous can still use it up.
 - That counting and refusing take little memory, and that shorthands and `Frozen` values aren't multiplied (tests/memory.tests).
 - That a program which adds the package is told of no unproved guard or loop, and can be released (test/importer.sh). That release repeats a few seconds of the package's proofs, for your types.
 
