@@ -13,6 +13,7 @@ import ./passes/expansion
 import ./passes/group_merging
 import ./passes/merging
 import ./passes/outline { Outline }
+import ./passes/repeats
 import ./passes/sharing
 
 // The types that your rules are made of, and what the package has to know about them.
@@ -252,6 +253,16 @@ pub fn group_rules<D: Grouping of Key>(
   }
 
   group_merging.merge(dialect, sharing.share(dialect, rules, cap))
+}
+
+// Leaves each rule with just the last copy of each declaration, whatever their sources, so the same
+// ones win. A declaration that sets nothing always stays.
+pub fn rules_without_repeats<D: Dialect of Key>(
+  dialect: D,
+  take rules: List<Rule<D>>,
+) -> List<Rule<D>> {
+  for edit rule in rules { rule = repeats.from_rule(dialect, rule) }
+  rules
 }
 
 // Counts the rules that the blocks multiply out to, plus each one's conditions, selector parts and

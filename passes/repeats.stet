@@ -1,0 +1,31 @@
+// Leaves repeats out of a rule or a group. The last copy is the one that stays, since an earlier
+// one can never win over it: in `x: 1; x: 2; x: 1`, keeping the first would let `x: 2` win.
+
+import ../unnest { Dialect, Rule }
+
+pub fn from_rule<D: Dialect of Key>(dialect: D, rule: Rule<D>) -> Rule<D> {
+  kept = kept_declarations(dialect, rule.declarations.map(traced => traced.declaration))
+  Rule { ..rule, declarations: picked(rule.declarations, kept) }
+}
+
+// The positions of the declarations that stay, in order.
+fn kept_declarations<D: Dialect of Key>(dialect: D, declarations: [D.Declaration]) -> List<Size> {
+  is_last = last_copies(declarations)
+  var kept = List<Size>()
+  for at, declaration in declarations {
+    if is_last[at] or dialect.properties(declaration).is_empty() { kept.push(at) }
+  }
+
+  kept
+}
+
+// For each item, whether no later one equals it.
+fn last_copies<T: Key + Copy + Owned>(items: [T]) -> List<Bool> {
+  var is_last = List.filled(items.size, false), seen = Set<T>()
+  for at, item in reverse items { is_last[at] = seen.add(item) }
+  is_last
+}
+
+fn picked<T: Copy + Owned>(items: [T], positions: [Size]) -> List<T> {
+  positions.map(at => items[at])
+}
