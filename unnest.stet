@@ -265,6 +265,20 @@ pub fn rules_without_repeats<D: Dialect of Key>(
   rules
 }
 
+// Does the same for each group, which also keeps just the last copy of each selector, with that
+// copy's sources. Each declaration has to have a source for each selector, as grouping gives it.
+pub fn groups_without_repeats<D: Dialect of Key>(
+  dialect: D,
+  take groups: List<Group<D>>,
+) -> List<Group<D>> {
+  require groups.all(each => {
+    each.declarations.all(shared => shared.sources.size == each.selectors.size)
+  })
+
+  for edit each in groups { each = repeats.from_group(dialect, each) }
+  groups
+}
+
 // Counts the rules that the blocks multiply out to, plus each one's conditions, selector parts and
 // declarations, before any is dropped or merged. A block with no declarations of its own counts as
 // if it made empty rules. A size that doesn't fit in an Int is given as the largest Int.

@@ -1,5 +1,7 @@
-import unnest { Rule }
-import ./sheets { Css, flattened, parse, roomy_limit, show }
+import sim
+import tasks { StopReport }
+import unnest { Cap, Group, Rule, Shared }
+import ./sheets { Css, flattened, parse, roomy_limit, show, show_groups }
 
 fn rules_of(text: Str) -> List<Rule<Css>> {
   unnest.rules_without_repeats(Css {}, unnest.flatten(Css {}, parse(text), roomy_limit))
@@ -7,6 +9,15 @@ fn rules_of(text: Str) -> List<Rule<Css>> {
 
 fn rule_sources(text: Str) -> List<List<Int>> {
   rules_of(text).map(rule => rule.declarations.map(traced => traced.source))
+}
+
+fn groups_of(text: Str, cap: Cap? = none) -> List<Group<Css>> {
+  unnest.groups_without_repeats(Css {}, unnest.group(Css {}, parse(text), roomy_limit, cap))
+}
+
+// For each group, and each of its declarations, the source for each selector.
+fn group_sources(text: Str) -> List<List<List<Int>>> {
+  groups_of(text).map(group => group.declarations.map(shared => shared.sources))
 }
 
 test "a rule has a declaration once, but only if that's asked for" {
@@ -30,12 +41,13 @@ test "a rule keeps the last copy, so the same value wins from the same source" {
     == `a { margin-top: 1; margin: 0; }`
 }
 
-test "a rule keeps its comments and its fallbacks" {
+test "a rule or a group keeps its comments and its fallbacks" {
   text = `a { /* note */; /* note */; display: flex; display: grid; }`
   expect show(rules_of(text)) == text
+  expect show_groups(groups_of(text)) == text
 }
 
-test "each rule is taken by itself" {
+test "each rule or group is taken by itself" {
   text = each(
     "",
     `a { color: red; } b { color: blue; } a { color: red; }`,
@@ -43,4 +55,47 @@ test "each rule is taken by itself" {
   )
 
   expect show(rules_of(text)) == text
+  expect show_groups(groups_of(text)) == text
+}
+
+test "a group lists a selector once" {
+  text = `a, a, b { color: red; }`
+  expect show_groups(groups_of(text)) == `a, b { color: red; }`
+  expect group_sources(text) == [[[1, 1]]]
+
+  overlapping = `a, b { color: red; } b, c { color: red; }`
+  expect show_groups(groups_of(overlapping)) == `a, b, c { color: red; }`
+  expect group_sources(overlapping) == [[[1, 2, 2]]]
+}
+
+test "a group has a declaration once, with a source for each selector" {
+  text = `a, b { gap: 0; gap: 0; } c { gap: 0; gap: 0; }`
+  expect show_groups(groups_of(text)) == `a, b, c { gap: 0; }`
+  expect group_sources(text) == [[[1, 1, 2]]]
+}
+
+test "a group keeps the last copy of a declaration, with that copy's sources" {
+  text = `a, b { x: 1; } a, b { x: 2; } a { x: 1; } b { x: 1; }`
+  expect show_groups(groups_of(text)) == `a, b { x: 2; x: 1; }`
+  expect group_sources(text) == [[[2, 2], [3, 4]]]
+}
+
+test "a group keeps the last copy of a selector, so its source still wins where both match" {
+  text = `a { x: 1; note; } b { x: 1; note; } a { x: 1; note; }`
+  expect show_groups(groups_of(text)) == `b, a { x: 1; note; }`
+  expect group_sources(text) == [[[2, 3], [2, 3]]]
+}
+
+test "the cap counts repeats, and groups that are left alike aren't shared or merged" {
+  expect show_groups(groups_of(`a, a, b { gap: 0; }`, cap: 2)) == `a { gap: 0; } b { gap: 0; }`
+  expect show_groups(groups_of(`a, a { x: 1; } a { y: 1; }`)) == `a { x: 1; } a { y: 1; }`
+}
+
+test "a group that was made by hand needs just one source for each selector" {
+  shared = Shared<Css> { declaration: "x: 1", sources: List.filled(each(0, 1, 3), 1) }
+  group = Group<Css> { conditions: [], selectors: [['a'], ['b']], declarations: [shared] }
+  sim.allow_panics(1)
+  expect tasks.isolated(() => unnest.groups_without_repeats(Css {}, [group])) fails StopReport {
+    ..,
+  }
 }
