@@ -189,3 +189,37 @@ pub fn group<D: Grouping of Key>(dialect: D, rules: [Rule<D>], cap: Int?) -> Lis
 
   groups
 }
+
+// Adds each declaration to the end, after taking out any earlier copy, if it sets something.
+pub fn rule_without_repeats<D: Dialect of Key>(dialect: D, rule: Rule<D>) -> Rule<D> {
+  var declarations = List<Traced<D>>()
+  for traced in rule.declarations {
+    if dialect.properties(traced.declaration).size > 0 {
+      declarations.retain(earlier => earlier.declaration != traced.declaration)
+    }
+
+    declarations.push(traced)
+  }
+
+  Rule { ..rule, declarations }
+}
+
+// Takes out one thing that comes again later, until there's none.
+pub fn group_without_repeats<D: Dialect of Key>(dialect: D, group: Group<D>) -> Group<D> {
+  var rest = group
+  for at, selector in group.selectors {
+    if not group.selectors[at + 1..].has(selector) { continue }
+    _ = rest.selectors.remove(at)
+    for edit shared in rest.declarations { _ = shared.sources.remove(at) }
+    return group_without_repeats(dialect, rest)
+  }
+
+  values = values_of(group)
+  for at, value in values {
+    if dialect.properties(value).size == 0 or not values[at + 1..].has(value) { continue }
+    _ = rest.declarations.remove(at)
+    return group_without_repeats(dialect, rest)
+  }
+
+  rest
+}

@@ -1,4 +1,5 @@
-// Compares grouping with its model, and checks the rules that must hold without the model's help.
+// Compares grouping and leaving out repeats with their models, and checks the rules that must hold
+// without the models' help.
 
 import random { Rng }
 import unnest { Block, Cap, Dialect, Group, Grouping, Rule, TooLarge, Traced }
@@ -164,4 +165,45 @@ test "a written declaration comes out at most once for each combination of condi
   }
 
   expect grouped.all((key, count) => written.get(key) is some(most) and count <= most)
+}
+
+test "repeats are left out as the models do" (seed: u64) {
+  for Case { dialect, rules, cap } in random_cases(seed) {
+    merged = unnest.merge(dialect, rules)
+    expect unnest.rules_without_repeats(dialect, merged)
+      == merged.map(rule => model.rule_without_repeats(dialect, rule))
+
+    groups = unnest.group_rules(dialect, rules, cap)
+    expect unnest.groups_without_repeats(dialect, groups)
+      == groups.map(group => model.group_without_repeats(dialect, group))
+  }
+}
+
+// What each selector has under each list of conditions, however often and from whichever sources.
+fn given(rules: [Rule<Toy>]) -> Set<(List<Int>, List<Int>, List<Int>)> {
+  Set.of(tally(rules).keys().map(key => (key.0, key.1, key.2.declaration)))
+}
+
+test "without repeats, each selector has the same declarations, and the same ones win" (seed: u64) {
+  var rng = random.new(seed)
+  for Case { dialect, rules, cap } in random_cases(seed) {
+    flat = unnest.rules_without_repeats(dialect, unnest.merge(dialect, rules))
+    groups = unnest.groups_without_repeats(dialect, unnest.group_rules(dialect, rules, cap))
+    expect groups.all(group => Set.of(group.selectors).size == group.selectors.size)
+
+    for tidied in [flat, ungrouped(groups)] {
+      for rule in tidied {
+        setters = rule.declarations.map(traced => traced.declaration).filter(sets => sets.size > 0)
+        expect Set.of(setters).size == setters.size
+      }
+
+      expect given(tidied) == given(rules)
+      expect Set.of(tally(rules).keys()).has_all(Set.of(tally(tidied).keys()))
+      for _ in 0..8 {
+        facts = numbers(edit rng, 4, 2)
+        matched = rules.map(rule => rule.selector).filter(_ => rng.below(4) == 0)
+        expect winners(tidied, facts, matched) == winners(rules, facts, matched)
+      }
+    }
+  }
 }
