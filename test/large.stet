@@ -107,6 +107,47 @@ fn merges_groups(selectors: Int) -> Bool {
     and group.declarations.size == count
 }
 
+// Leaves the repeats out of what the blocks flatten and group to.
+fn timed_repeats(
+  name: Str,
+  blocks: [Block<Numbers>],
+) -> (List<Rule<Numbers>>, List<Group<Numbers>>) {
+  flat = timed(name, blocks)
+  grouped = timed_groups(name, blocks)
+  start = Clock.monotonic()
+  rules = unnest.rules_without_repeats(Numbers {}, flat)
+  groups = unnest.groups_without_repeats(Numbers {}, grouped)
+  Console.print("{name}: both without repeats, in {Clock.monotonic() - start}")
+  (rules, groups)
+}
+
+fn thins_a_million_declarations(different: Int) -> Bool {
+  items = List.filled_by(1_000_000, n => Item<Numbers>.declaration(n % different))
+  timed_repeats("{different} different declarations", [Block { source: 0, items }])
+      is ([rule], [group])
+    and rule.declarations.size == different
+    and group.declarations.size == different
+}
+
+fn thins_a_million_selectors(different: Int) -> Bool {
+  blocks = [block(List.filled_by(1_000_000, n => [:part(n % different)]), :declaration(0))]
+  timed_repeats("{different} different selectors", blocks) is (_, [group])
+    and group.selectors.size == different
+    and group.declarations[0].sources.size == different
+}
+
+fn thins_a_million_small_rules() -> Bool {
+  blocks = List.filled_by(1_000_000, n => Block<Numbers> {
+    source: 0,
+    selectors: [[:part(n)]],
+    items: [:declaration(n), :declaration(n)],
+  })
+
+  (rules, groups) = timed_repeats("a repeat each", blocks)
+  rules.count(rule => rule.declarations.size == 1) == 1_000_000
+    and groups.count(group => group.declarations.size == 1) == 1_000_000
+}
+
 fn main() -> u8 {
   is_right = multiplies_to_a_million_rules()
     and merges_distant_rules()
@@ -118,6 +159,10 @@ fn main() -> u8 {
     and keeps_a_million_groups_apart()
     and shares_distant_groups()
     and [1, 1000, 500_000].all(selectors => merges_groups(selectors))
+    and [1, 500_000, 1_000_000].all(different => {
+      thins_a_million_declarations(different) and thins_a_million_selectors(different)
+    })
+    and thins_a_million_small_rules()
 
   if is_right { return 0 }
   Log.line("the last input gave the wrong rules")
