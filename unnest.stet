@@ -127,6 +127,16 @@ TooLarge is Shown {
   }
 }
 
+// A group that you built or changed has too few or too many sources for a declaration, so there's
+// no telling which of them belong to the selectors that stay.
+pub data WrongSources {}
+
+WrongSources is Shown {
+  fn text(self) -> LogLine {
+    "a group's declaration doesn't have one source for each selector"
+  }
+}
+
 // Expands the blocks, and then merges the rules that can be merged.
 pub fn flatten<D: Dialect>(dialect: D, blocks: [Block<D>], limit: Size) -> List<Rule<D>>
     fails NoParent<D.Source> | TooLarge {
@@ -266,16 +276,19 @@ pub fn rules_without_repeats<D: Dialect of Key>(
 }
 
 // Does the same for each group, which also keeps just the last copy of each selector, with that
-// copy's sources. Each declaration has to have a source for each selector, as grouping gives it.
+// copy's sources. It never fails on what `group` or `group_rules` returned.
 pub fn groups_without_repeats<D: Dialect of Key>(
   dialect: D,
   take groups: List<Group<D>>,
-) -> List<Group<D>> {
-  require groups.all(each => {
-    each.declarations.all(shared => shared.sources.size == each.selectors.size)
-  })
+) -> List<Group<D>> fails WrongSources {
+  for edit each in groups {
+    if each.declarations.any(shared => shared.sources.size != each.selectors.size) {
+      fail WrongSources {}
+    }
 
-  for edit each in groups { each = repeats.from_group(dialect, each) }
+    each = repeats.from_group(dialect, each)
+  }
+
   groups
 }
 

@@ -12,7 +12,7 @@ pub fn from_rule<D: Dialect of Key>(dialect: D, take rule: Rule<D>) -> Rule<D> {
 pub fn from_group<D: Dialect of Key>(dialect: D, take group: Group<D>) -> Group<D> {
   require group.declarations.all(shared => shared.sources.size == group.selectors.size)
 
-  listed = kept_selectors(group.selectors)
+  listed = last_copies(group.selectors, _ => false)
   kept = kept_declarations(dialect, group.declarations.map(shared => shared.declaration))
   Group {
     conditions: group.conditions,
@@ -24,34 +24,26 @@ pub fn from_group<D: Dialect of Key>(dialect: D, take group: Group<D>) -> Group<
   }
 }
 
-// The positions of the selectors that stay, in order.
-fn kept_selectors<Part: Key + Copy + Owned>(selectors: [List<Part>]) -> List<Size> {
-  var kept = List<Size>()
-  for at, is_last in last_copies(selectors) {
-    if is_last { kept.push(at) }
-  }
-
-  kept
-}
-
-// The positions of the declarations that stay, in order.
 fn kept_declarations<D: Dialect of Key>(dialect: D, declarations: [D.Declaration]) -> List<Size> {
-  is_last = last_copies(declarations)
-  var kept = List<Size>()
-  for at, declaration in declarations {
-    if is_last[at] or dialect.properties(declaration).is_empty() { kept.push(at) }
-  }
+  claim every at in result { at < declarations.size }
 
-  kept
+  last_copies(declarations, declaration => dialect.properties(declaration).is_empty())
 }
 
-// For each item, whether no later one equals it.
-fn last_copies<T: Key + Copy + Owned>(items: [T]) -> List<Bool> {
-  var is_last = List.filled(items.size, false), seen = Set<T>()
-  for at, item in reverse items { is_last[at] = seen.add(item) }
-  is_last
+// The positions, in order, of each item that no later one equals, or that may be repeated.
+fn last_copies<T: Key + Copy + Owned>(items: [T], may_repeat: pure fn(T) -> Bool) -> List<Size> {
+  claim every at in result { at < items.size }
+
+  var kept = List<Size>(), seen = Set<T>()
+  for at, item in reverse items {
+    if seen.add(item) or may_repeat(item) { kept.push(at) }
+  }
+
+  kept.reversed()
 }
 
 fn picked<T: Copy + Owned>(items: [T], positions: [Size]) -> List<T> {
+  require positions.all(at => at < items.size)
+
   positions.map(at => items[at])
 }

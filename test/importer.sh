@@ -90,3 +90,15 @@ sed -e 's/Block, Dialect/Block, Dialect, Grouping/' -e 's/F64/Int/' -e 's/0\.5/5
 mv grouped.txt src/main.stet
 stet release
 [ "$(out/main)" = 1 ]
+
+# Repeats can be left out of its groups, and out of its rules even with no line for Grouping.
+call='unnest.group(Awkward {}, \[block, block\], limit: 10)'
+sed "s/$call/unnest.groups_without_repeats(Awkward {}, &)[0].declarations/" src/main.stet > once.txt
+cp once.txt src/main.stet
+stet release
+[ "$(out/main)" = 1 ]
+
+sed -e '/is Grouping/d' -e 's/, Grouping//' -e 's/groups_without/rules_without/' \
+  -e 's/unnest.group(/unnest.flatten(/' once.txt > src/main.stet
+stet release
+[ "$(out/main)" = 1 ]

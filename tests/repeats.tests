@@ -1,6 +1,4 @@
-import sim
-import tasks { StopReport }
-import unnest { Cap, Group, Rule, Shared }
+import unnest { Cap, Group, Rule, Shared, WrongSources }
 import ./sheets { Css, flattened, parse, roomy_limit, show, show_groups }
 
 fn rules_of(text: Str) -> List<Rule<Css>> {
@@ -94,8 +92,5 @@ test "the cap counts repeats, and groups that are left alike aren't shared or me
 test "a group that was made by hand needs just one source for each selector" {
   shared = Shared<Css> { declaration: "x: 1", sources: List.filled(each(0, 1, 3), 1) }
   group = Group<Css> { conditions: [], selectors: [['a'], ['b']], declarations: [shared] }
-  sim.allow_panics(1)
-  expect tasks.isolated(() => unnest.groups_without_repeats(Css {}, [group])) fails StopReport {
-    ..,
-  }
+  expect unnest.groups_without_repeats(Css {}, [group]) fails WrongSources {}
 }
