@@ -271,8 +271,10 @@ pub fn rules_without_repeats<D: Dialect of Key>(
   dialect: D,
   take rules: List<Rule<D>>,
 ) -> List<Rule<D>> {
-  for edit rule in rules { rule = repeats.from_rule(dialect, rule) }
-  rules
+  claim result.size == (old rules).size
+  claim every at, rule in result { is_rule_without_repeats(dialect, rule, (old rules)[at]) }
+
+  repeats.from_rules(dialect, rules)
 }
 
 // Does the same for each group, which also keeps just the last copy of each selector, with that
@@ -281,15 +283,13 @@ pub fn groups_without_repeats<D: Dialect of Key>(
   dialect: D,
   take groups: List<Group<D>>,
 ) -> List<Group<D>> fails WrongSources {
-  for edit each in groups {
-    if each.declarations.any(shared => shared.sources.size != each.selectors.size) {
-      fail WrongSources {}
-    }
-
-    each = repeats.from_group(dialect, each)
+  claim succeeds == every each in old groups { each.has_sources() }
+  claim if succeeds {
+    result.size == (old groups).size
+      and every at, each in result { is_group_without_repeats(dialect, each, (old groups)[at]) }
   }
 
-  groups
+  repeats.from_groups(dialect, groups)
 }
 
 // Counts the rules that the blocks multiply out to, plus each one's conditions, selector parts and
@@ -435,4 +435,74 @@ pub spec fn times_paired<Part: Key, Source: Key>(
   if last < 0 or sources.size != selectors.size { return 0 }
   times_paired(selectors[..last], sources[..last], selector, source)
     + if selectors[last] == selector and sources[last] == source { 1 } else { 0 }
+}
+
+// Only repeats have gone from the given rule, and all of them have.
+pub spec fn is_rule_without_repeats<D: Dialect of Key>(
+  dialect: D,
+  rule: Rule<D>,
+  given: Rule<D>,
+) -> Bool {
+  values = given.declarations.map(traced => traced.declaration)
+  rule.has_target((given.conditions, given.selector))
+    and has_each_once(dialect, rule.declarations.map(traced => traced.declaration), values)
+    and (every traced in rule.declarations { given.declarations.has(traced) })
+    and if has_no_repeats(dialect, values) { identical(rule, given) }
+}
+
+// The same for a group. Each selector and declaration still has a source that the two had.
+pub spec fn is_group_without_repeats<D: Dialect of Key>(
+  dialect: D,
+  group: Group<D>,
+  given: Group<D>,
+) -> Bool {
+  values = given.declarations.map(shared => shared.declaration)
+  group.conditions == given.conditions
+    and group.selectors.all_distinct(selector => selector)
+    and (every selector: List<D.Part> {
+      group.selectors.has(selector) == given.selectors.has(selector)
+    })
+    and has_each_once(dialect, group.declarations.map(shared => shared.declaration), values)
+    and group.has_sources()
+    and (every at, selector in group.selectors {
+      every shared in group.declarations {
+        gives(given, selector, shared.declaration, shared.sources[at])
+      }
+    })
+    and if has_no_repeats(dialect, values) and given.selectors.all_distinct(selector => selector) {
+      identical(group, given)
+    }
+}
+
+// Each of the given declarations is kept once, or as often as it's given if it sets nothing.
+pub spec fn has_each_once<D: Dialect of Key>(
+  dialect: D,
+  kept: [D.Declaration],
+  given: [D.Declaration],
+) -> Bool {
+  every declaration: D.Declaration {
+    times = given.count_of(declaration)
+    kept.count_of(declaration)
+      == if dialect.properties(declaration).is_empty() { times } else { min(times, 1) }
+  }
+}
+
+pub spec fn has_no_repeats<D: Dialect of Key>(dialect: D, declarations: [D.Declaration]) -> Bool {
+  every at, declaration in declarations {
+    dialect.properties(declaration).is_empty() or not declarations[at + 1..].has(declaration)
+  }
+}
+
+// Whether the group gives this selector this declaration, from this source.
+pub spec fn gives<D: Dialect of Key>(
+  group: Group<D>,
+  selector: List<D.Part>,
+  declaration: D.Declaration,
+  source: D.Source,
+) -> Bool {
+  any shared in group.declarations {
+    shared.declaration == declaration and any at in 0..group.selectors.size {
+      group.selectors[at] == selector and shared.sources.get(at) == source
+    }
+  }
 }
