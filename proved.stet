@@ -80,6 +80,26 @@ pub proof fn grouping_rules_keeps_the_winner<D: Grouping of Key>(
   }
 }
 
+pub proof fn rules_without_repeats_keep_the_winner<D: Dialect of Key>(
+  dialect: D,
+  rules: [Rule<D>],
+  query: Query<D>,
+) {
+  claim if unnest.rules_without_repeats(dialect, rules) returns tidied {
+    identical(query.flat_winner(dialect, tidied), query.flat_winner(dialect, rules))
+  }
+}
+
+pub proof fn groups_without_repeats_keep_the_winner<D: Dialect of Key>(
+  dialect: D,
+  groups: [Group<D>],
+  query: Query<D>,
+) {
+  claim if unnest.groups_without_repeats(dialect, groups) returns tidied {
+    identical(query.group_winner(dialect, tidied), query.group_winner(dialect, groups))
+  }
+}
+
 // The dialect doesn't call anything contradictory that applies here. It's never asked about a list
 // that repeats a condition, so it may say what it likes of one.
 pub spec fn Query.is_possible(self, dialect: D) -> Bool {

@@ -4,14 +4,21 @@
 
 part proofs/repeats
 
+import ../proved { Query }
 import ../unnest {
-  Dialect, Group, Rule, Shared, WrongSources, gives, has_each_once, has_no_repeats,
+  Dialect, Group, Rule, Shared, Traced, WrongSources, cascade, has_each_once, has_no_repeats,
   is_group_without_repeats, is_rule_without_repeats,
 }
+import ./sharing
 
 pub fn from_rules<D: Dialect of Key>(dialect: D, take rules: List<Rule<D>>) -> List<Rule<D>> {
   claim result.size == (old rules).size
   claim every at, rule in result { is_rule_without_repeats(dialect, rule, (old rules)[at]) }
+  claim every query: Query<D> {
+    identical(query.flat_winner(dialect, result), query.flat_winner(dialect, old rules))
+  } by {
+    rules_keep_the_winner(dialect, query, result, old rules)
+  }
 
   for edit rule in rules { rule = from_rule(dialect, rule) }
   rules
@@ -23,6 +30,14 @@ pub fn from_groups<D: Dialect of Key>(dialect: D, take groups: List<Group<D>>) -
   claim if succeeds {
     result.size == (old groups).size
       and every at, group in result { is_group_without_repeats(dialect, group, (old groups)[at]) }
+  }
+
+  claim if succeeds {
+    every query: Query<D> {
+      identical(query.group_winner(dialect, result), query.group_winner(dialect, old groups))
+    }
+  } by {
+    groups_keep_the_winner(dialect, query, result, old groups)
   }
 
   for edit group in groups {
@@ -38,15 +53,28 @@ pub fn from_groups<D: Dialect of Key>(dialect: D, take groups: List<Group<D>>) -
 
 fn from_rule<D: Dialect of Key>(dialect: D, take rule: Rule<D>) -> Rule<D> {
   claim is_rule_without_repeats(dialect, result, old rule)
+  claim every property: D.Property {
+    identical(last_to_set(dialect, result, property), last_to_set(dialect, old rule, property))
+  }
 
   kept = kept_declarations(dialect, rule.declarations.map(traced => traced.declaration))
   proof all_are_kept(kept, rule.declarations.size)
-  Rule { ..rule, declarations: picked(rule.declarations, kept) }
+  tidied = Rule { ..rule, declarations: picked(rule.declarations, kept) }
+  prove every property: D.Property {
+    identical(last_to_set(dialect, tidied, property), last_to_set(dialect, old rule, property))
+  } by {
+    last_setter_stays(dialect, property, tidied, old rule, kept)
+  }
+
+  tidied
 }
 
 fn from_group<D: Dialect of Key>(dialect: D, take group: Group<D>) -> Group<D> {
   require group.declarations.all(shared => shared.sources.size == group.selectors.size)
   claim is_group_without_repeats(dialect, result, old group)
+  claim every query: Query<D> {
+    identical(query.winner_in(dialect, result), query.winner_in(dialect, old group))
+  }
 
   listed = last_copies(group.selectors, _ => false)
   kept = kept_declarations(dialect, group.declarations.map(shared => shared.declaration))
@@ -56,7 +84,7 @@ fn from_group<D: Dialect of Key>(dialect: D, take group: Group<D>) -> Group<D> {
     any at in listed { group.selectors[at] == selector }
   }
 
-  Group {
+  tidied = Group {
     conditions: group.conditions,
     selectors: picked(group.selectors, listed),
     declarations: kept.map(at => {
@@ -64,6 +92,14 @@ fn from_group<D: Dialect of Key>(dialect: D, take group: Group<D>) -> Group<D> {
       Shared<D> { declaration: shared.declaration, sources: picked(shared.sources, listed) }
     }),
   }
+
+  prove every query: Query<D> {
+    identical(query.winner_in(dialect, tidied), query.winner_in(dialect, old group))
+  } by {
+    winner_stays(dialect, query, tidied, old group, listed, kept)
+  }
+
+  tidied
 }
 
 fn kept_declarations<D: Dialect of Key>(dialect: D, declarations: [D.Declaration]) -> List<Size> {

@@ -4,8 +4,8 @@ part proofs/sharing
 
 import ../proved { Query }
 import ../unnest {
-  Cap, Group, Grouping, Rule, Shared, Target, Traced, cascade, declarations_for, times_given,
-  times_paired, total_size, ungrouped_size,
+  Cap, Dialect, Group, Grouping, Rule, Shared, Target, Traced, cascade, declarations_for,
+  times_given, times_paired, total_size, ungrouped_size,
 }
 import ./setters { Setters }
 

@@ -58,12 +58,12 @@ spec fn is_like<D: Grouping of Key>(group: Group<D>, rule: Rule<D>) -> Bool {
     }
 }
 
-spec fn winner_of<D: Grouping of Key>(dialect: D, query: Query<D>, rule: Rule<D>) -> Traced<D>? {
+pub spec fn winner_of<D: Dialect>(dialect: D, query: Query<D>, rule: Rule<D>) -> Traced<D>? {
   if not query.applies(rule.conditions, rule.selector) { return none }
   rule.declarations.last_where(each => dialect.properties(each.declaration).has(query.property))
 }
 
-proof fn last_rule_wins<D: Grouping of Key>(dialect: D, query: Query<D>, rules: [Rule<D>]) {
+pub proof fn last_rule_wins<D: Dialect>(dialect: D, query: Query<D>, rules: [Rule<D>]) {
   require rules.size > 0
 
   spec rule = rules[rules.size - 1]
