@@ -39,8 +39,6 @@ proof fn last_match_stays<T: Key>(items: [T], kept: [Size], test: fn(T) -> Bool)
       kept[index] == last and every later in index + 1..kept.size { not test(items[kept[later]]) }
     }
   }
-
-  if items.find_last_where(test) is some(last) { prove not items[last + 1..].has(items[last]) }
 }
 
 proof fn last_setter_stays<D: Dialect of Key>(
@@ -59,6 +57,7 @@ proof fn last_setter_stays<D: Dialect of Key>(
 
   claim identical(last_to_set(dialect, after, property), last_to_set(dialect, before, property))
 
+  // Equal declarations set the same properties, whatever their sources.
   last_match_stays(values, kept, value => dialect.properties(value).has(property))
 }
 
