@@ -74,6 +74,8 @@ That prints the four rules above. [demo/main.stet](demo/main.stet) does the same
 | `merge(dialect, rules)` | Only merges. |
 | `group(dialect, blocks, limit, cap)` | Expands, and then groups. The cap is optional. |
 | `group_rules(dialect, rules, cap)` | Only groups. |
+| `rules_without_repeats(dialect, rules)` | Leaves [repeats](#leaving-out-repeats) out of each rule. |
+| `groups_without_repeats(dialect, groups)` | Leaves them out of each group. |
 | `expanded_size(dialect, blocks)` | Returns the least limit that allows these blocks, without expanding them. |
 | `rule.sources()` | Lists the blocks that a rule came from. Each of its declarations also has its own `source`. |
 
@@ -153,9 +155,23 @@ Groups are made in two steps. From blocks, they start with what `expand` returns
 - **Sources.** A declaration's `sources[i]` is its block for the group's `selectors[i]`. Where several selectors match, the last one's is the source that wins.
 - **Lone selectors.** The empty selector always stands alone, and so does any that your `stands_alone` picks. Its rule starts a new group, which no later rule joins or counts as its nearest. That group still merges.
 - **The cap** is the most selectors that a group may have, counting repeats. By default there's none. A `Cap` can't be below 1: such a literal doesn't build, and any other such Int panics. So check a number from outside first, as in `cap = Cap.of(n) else fail …`. With a cap of 1, the groups are the rules that `flatten` gives.
-- **Declarations are compared by value,** so to be grouped they have to be a `Key`. A float isn't one, so keep its text or its bits. The calls that don't group ask nothing of the kind.
+- **Declarations are compared by value,** so to be grouped they have to be a `Key`. A float isn't one, so keep its text or its bits. Leaving out repeats asks the same, and the other calls don't.
 - **Rules that you already have** group best if they haven't been merged, since merging makes the rules of one block differ.
 - **Cost.** It's linear in the size, and reads every declaration in full. A million small rules take a fifth of a second if they make one group, and about a second and 800 MB if they make a million.
+
+## Leaving out repeats
+
+Flattening and grouping keep everything, so they can give `a { color: red; color: red }` or `a, b, b, c { color: red }`. To have each thing said once, pass what they return to one more call:
+
+    rules = unnest.rules_without_repeats(Css {}, unnest.flatten(Css {}, blocks, limit))
+    groups = unnest.groups_without_repeats(Css {}, unnest.group(Css {}, blocks, limit))
+
+- **A rule or group then has each declaration once, and a group lists each selector once.** Declarations are compared by value, whatever their sources, so fallbacks stay. They have to be a `Key`, but your dialect needs no line for `Grouping`. A declaration that sets nothing, such as a comment, stays however often it's there.
+- **The last copy stays,** in its own place, so that the same declaration wins, from the same source. `color: red; color: blue; color: red` becomes `color: blue; color: red`, and `a, b, a` becomes `b, a`.
+- **Sources.** What stays keeps its own, and `sources[i]` is still for `selectors[i]`. Those of earlier copies go with them, so a block that only gave an earlier copy is no longer named. That's also so for a comment's source under an earlier copy of a selector.
+- **Each rule or group is taken by itself.** None is added, removed, merged or moved, even if two are now alike. The size, the limit and the cap have already counted the repeats.
+- **A group that you built or changed** fails with `WrongSources` unless each declaration has just one source for each selector.
+- **Cost.** It's linear. A million declarations or selectors take about a tenth of a second.
 
 ## What's proved
 
@@ -167,11 +183,13 @@ These hold for any dialect whose functions return. [meaning.stet](meaning.stet) 
 - **Rules merge when they can.** Two with the same selector and conditions are only left apart if a rule between them sets a property of the later one. `rule.sources()` lists each of a rule's sources once.
 - **The last declaration that applies wins.** Whichever conditions hold and selectors match, the flat rules give a property to the same declaration as reading the nested blocks does ([proved.stet](proved.stet)).
 - **`expanded_size` is the size of the blocks as they were written,** as described above, or the largest Int if that doesn't fit. The rules that come out are never larger than the limit, and the pass that builds them doesn't start until the size is known to be within it.
-- **There are just two refusals.** You get `NoParent`, for the first such block, exactly when a selector refers to a parent that it doesn't have. Otherwise you get `TooLarge` exactly when the size is over the limit.
+- **An expansion has just two refusals.** You get `NoParent`, for the first such block, exactly when a selector refers to a parent that it doesn't have. Otherwise you get `TooLarge` exactly when the size is over the limit.
 - **Grouping never changes what wins.** Whichever conditions hold and selectors match, groups give a property to the same declaration, from the same source, as the flat rules or the nested blocks that they were made from.
 - **Grouping loses and adds nothing.** Each selector, under each list of conditions, has each declaration from each source as many times as it did. Their order may differ.
 - **A group has at least one selector and no more than the cap,** a lone selector is never listed with another, and each declaration has a source for each selector.
 - **`group` refuses just what `flatten` does,** with the same failures. Its groups would fit the limit even if each were written out as a rule for each selector.
+- **Leaving out repeats leaves none, and takes nothing else.** Each rule or group keeps its place and its conditions, and has just the selectors and declarations that it had, once each. A declaration that sets nothing is there as often as it was. Each selector and declaration has a source that the two had before, and a rule or group with no repeats is unchanged. Groups are refused exactly when a declaration has the wrong number of sources.
+- **Leaving out repeats never changes what wins,** or the source that it wins from.
 - **The package's own code ends,** and has no index out of range and no overflow.
 
 The proofs stop at your dialect. They trust `properties` to list all that a declaration sets, and `is_contradictory` not to rule out something that can apply. [demo/proved.stet](demo/proved.stet) proves the second of the demo's dialect, for every request. The reading of nested blocks in proved.stet takes its selectors from meaning.stet, so it's a second opinion on order, conditions, dropping and merging, but not on how parents are substituted.
@@ -182,7 +200,8 @@ The proofs stop at your dialect. They trust `properties` to list all that a decl
 - The order of merged rules that don't compete for a property, the order of `rule.sources()`, and the failures' messages.
 - That groups are just those that the two steps give, and so that any sharing or merging of them happens at all. Examples cover each point, and generated rules and blocks are compared with a plain model.
 - That a declaration which you wrote once comes out of `group` at most once for each combination of the conditions around it, unless a lone selector or the cap splits its group. Also that a cap of 1 gives the rules of `flatten`.
-- Time and depth. test/large.stet flattens and groups a million rules, and runs blocks that are nested 200,000 deep. Their memory was only measured by hand, and a limit that's too generous can still use it up.
+- The order of what's left once repeats are out, and which copy's source it has, where neither decides a winner. Examples and a plain model cover both.
+- Time and depth. test/large.stet flattens and groups a million rules, leaves the repeats out of a million declarations or selectors, and runs blocks that are nested 200,000 deep. Their memory was only measured by hand, and a limit that's too generous can still use it up.
 - That counting and refusing take little memory, and that shorthands and `Frozen` values aren't multiplied (tests/memory.tests).
 - That a program which adds the package is told of no unproved guard or loop, and can be released (test/importer.sh). That release repeats a few seconds of the package's proofs, for your types.
 
