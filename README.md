@@ -175,24 +175,40 @@ Flattening and grouping keep everything, so they can give `a { color: red; color
 
 ## What's proved
 
-These hold for any dialect whose functions return. [meaning.stet](meaning.stet) says what nested blocks stand for, in definitions that share no code with the package.
+These hold for any dialect whose functions return. [meaning.stet](meaning.stet) says what nested blocks stand for, in definitions that share no code with the package. The promises about what wins are in [proved.stet](proved.stet).
+
+Flattening:
 
 - **`expand` returns exactly the rules that the blocks stand for.** Each declaration gets every combination of the selectors and conditions around it and no other, in its written order, with the source of its block. A combination is dropped if your dialect calls it contradictory, and only then.
+- **The last declaration that applies wins.** Whichever conditions hold and selectors match, the flat rules give a property to the same declaration as reading the nested blocks does.
 - **Merging never changes what wins.** For each property, the declarations that set it stay in the same order, with the same conditions, selectors and sources.
 - **Merging loses nothing.** Each selector, under each list of conditions, keeps the same declarations in the same order, even those that set no property.
-- **Rules merge when they can.** Two with the same selector and conditions are only left apart if a rule between them sets a property of the later one. `rule.sources()` lists each of a rule's sources once.
-- **The last declaration that applies wins.** Whichever conditions hold and selectors match, the flat rules give a property to the same declaration as reading the nested blocks does ([proved.stet](proved.stet)).
-- **`expanded_size` is the size of the blocks as they were written,** as described above, or the largest Int if that doesn't fit. The rules that come out are never larger than the limit, and the pass that builds them doesn't start until the size is known to be within it.
-- **An expansion has just two refusals.** You get `NoParent`, for the first such block, exactly when a selector refers to a parent that it doesn't have. Otherwise you get `TooLarge` exactly when the size is over the limit.
-- **Grouping never changes what wins.** Whichever conditions hold and selectors match, groups give a property to the same declaration, from the same source, as the flat rules or the nested blocks that they were made from.
-- **Grouping loses and adds nothing.** Each selector, under each list of conditions, has each declaration from each source as many times as it did. Their order may differ.
-- **A group has at least one selector and no more than the cap,** a lone selector is never listed with another, and each declaration has a source for each selector.
-- **`group` refuses just what `flatten` does,** with the same failures. Its groups would fit the limit even if each were written out as a rule for each selector.
-- **Leaving out repeats leaves none, and takes nothing else.** Each rule or group keeps its place and its conditions, and has just the selectors and declarations that it had, once each. A declaration that sets nothing is there as often as it was. Each selector and declaration has a source that the two had before, and a rule or group with no repeats is unchanged. Groups are refused exactly when a declaration has the wrong number of sources.
-- **Leaving out repeats never changes what wins,** or the source that it wins from.
-- **The package's own code ends,** and has no index out of range and no overflow.
+- **Rules merge when they can.** Two with the same selector and conditions are only left apart if a rule between them sets a property of the later one.
+- **`rule.sources()` lists each of a rule's sources once.**
 
-The proofs stop at your dialect. They trust `properties` to list all that a declaration sets, and `is_contradictory` not to rule out something that can apply. [demo/proved.stet](demo/proved.stet) proves the second of the demo's dialect, for every request. The reading of nested blocks in proved.stet takes its selectors from meaning.stet, so it's a second opinion on order, conditions, dropping and merging, but not on how parents are substituted.
+The limit:
+
+- **`expanded_size` is the size of the blocks as they were written,** or the largest Int if that doesn't fit.
+- **You never get more than the limit,** and no rule is built until the size is known to be within it. Groups would fit even if each were written out as a rule for each selector. The limit counts values, so this doesn't bound memory.
+- **`expand`, `flatten` and `group` have just two refusals.** If a selector refers to a parent that it doesn't have, you get `NoParent`, for the first such block. Otherwise you get `TooLarge` exactly when the size is over the limit.
+
+Groups and repeats:
+
+- **Grouping never changes what wins.** Whichever conditions hold and selectors match, groups give a property to the same declaration, from the same source, as the flat rules or the nested blocks that they were made from.
+- **Grouping loses and adds nothing.** Each selector, under each list of conditions, has each declaration from each source as many times as it did.
+- **A group has at least one selector and no more than the cap.** A lone selector is never listed with another, and each declaration has a source for each selector.
+- **Leaving out repeats never changes what wins,** or the source that it wins from.
+- **Leaving out repeats leaves none, and takes nothing else.** Each rule or group keeps its place and its conditions, and has just the selectors and declarations that it had, once each. One with no repeats is unchanged.
+- **A comment stays in its rule or group as often as it was there,** as does anything else that sets nothing. But two blocks may already share one comment in a group: `a { /* note */ } a { /* note */ }` groups as `a, a { /* note */ }`, which becomes `a { /* note */ }`.
+- **What's left has a true source,** which is a block that gave that declaration to that selector. You get `WrongSources` exactly when a group's declaration doesn't have one source for each selector.
+
+Throughout, **the package's own code ends,** and has no index out of range and no overflow. Your own call panics if it passes a cap below 1, or a limit that isn't a `Size` (0 to 2^56).
+
+Where the proofs stop:
+
+- **They trust your dialect.** `properties` has to list all that a declaration sets, and `is_contradictory` mustn't rule out something that can apply. [demo/proved.stet](demo/proved.stet) shows how to prove that of an `is_contradictory`.
+- **The order of fallbacks is only proved for flattening.** After grouping or leaving out repeats, the winner is proved, but the order of the declarations that it overrides is only tested.
+- **What `:parent` means is only defined once,** in meaning.stet. proved.stet would catch a slip there about order, conditions or dropping, but not about how parents are substituted.
 
 ## What's only tested
 
