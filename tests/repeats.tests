@@ -39,10 +39,29 @@ test "a rule keeps the last copy, so the same value wins from the same source" {
     == `a { margin-top: 1; margin: 0; }`
 }
 
+test "a block that only gave an earlier copy is no longer among a rule's sources" {
+  text = `a { color: red; } a { color: red; }`
+  expect unnest.flatten(Css {}, parse(text), roomy_limit).map(rule => rule.sources()) == [[1, 2]]
+  expect rules_of(text).map(rule => rule.sources()) == [[2]]
+}
+
 test "a rule or a group keeps its comments and its fallbacks" {
   text = `a { /* note */; /* note */; display: flex; display: grid; }`
   expect show(rules_of(text)) == text
   expect show_groups(groups_of(text)) == text
+}
+
+test "two blocks' comments both stay in a rule, but are one comment in a group" {
+  text = `a { /* keep */; color: red; } a { /* keep */; color: red; }`
+  expect show(rules_of(text)) == `a { /* keep */; /* keep */; color: red; }`
+  expect rule_sources(text) == [[1, 2, 2]]
+  expect show_groups(groups_of(text)) == `a { /* keep */; color: red; }`
+  expect group_sources(text) == [[[2], [2]]]
+}
+
+test "a comment can end up next to another declaration, as the README warns" {
+  expect show(rules_of(`a { /* @noflip */; float: left; gap: 0; float: left; }`))
+    == `a { /* @noflip */; gap: 0; float: left; }`
 }
 
 test "each rule or group is taken by itself" {
@@ -89,8 +108,44 @@ test "the cap counts repeats, and groups that are left alike aren't shared or me
   expect show_groups(groups_of(`a, a { x: 1; } a { y: 1; }`)) == `a { x: 1; } a { y: 1; }`
 }
 
+test "rules that differ only by a repeat share a group if it's left out first" {
+  text = `a { color: red; color: red; } b { color: red; }`
+  expect show_groups(groups_of(text)) == `a { color: red; } b { color: red; }`
+
+  rules = unnest.rules_without_repeats(Css {}, unnest.expand(Css {}, parse(text), roomy_limit))
+  groups = unnest.group_rules(Css {}, rules)
+  expect show_groups(groups) == `a, b { color: red; }`
+  expect groups[0].declarations[0].sources == [1, 2]
+}
+
+test "a lone selector that's written twice repeats its declarations, until they're left out" {
+  text = `::-moz, ::-moz { color: red; }`
+  expect show_groups(unnest.group(Css {}, parse(text), roomy_limit))
+    == `::-moz { color: red; color: red; }`
+  expect show_groups(groups_of(text)) == `::-moz { color: red; }`
+  expect group_sources(text) == [[[1]]]
+}
+
+test "alternative conditions that are the same make repeats, until they're left out" {
+  text = `a @ screen, screen { gap: 0; }`
+  expect flattened(text) == `a @ screen { gap: 0; gap: 0; }`
+  expect show_groups(unnest.group(Css {}, parse(text), roomy_limit)) == `a, a @ screen { gap: 0; }`
+  expect show(rules_of(text)) == `a @ screen { gap: 0; }`
+  expect show_groups(groups_of(text)) == `a @ screen { gap: 0; }`
+}
+
 test "a group that was made by hand needs just one source for each selector" {
   shared = Shared<Css> { declaration: "x: 1", sources: List.filled(each(0, 1, 3), 1) }
   group = Group<Css> { conditions: [], selectors: [['a'], ['b']], declarations: [shared] }
   expect unnest.groups_without_repeats(Css {}, [group]) fails WrongSources {}
+}
+
+test "a group with no declarations loses its repeats, unless a later group is refused" {
+  bare = Group<Css> { conditions: [], selectors: [['a'], ['b'], ['a']], declarations: [] }
+  expect show_groups(unnest.groups_without_repeats(Css {}, [bare])) == `b, a { }`
+
+  shared = Shared<Css> { declaration: "x: 1", sources: [1] }
+  wrong = Group<Css> { conditions: [], selectors: [['a'], ['b']], declarations: [shared] }
+  expect unnest.groups_without_repeats(Css {}, [bare, wrong]) fails WrongSources(refusal)
+    and "{refusal}" == "a group's declaration doesn't have one source for each selector"
 }
