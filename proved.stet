@@ -2,7 +2,7 @@
 // someone who reads the nested blocks. That reader multiplies out no conditions, and knows nothing
 // of sections, contradictions or merging, so this would show a slip there in meaning.stet too.
 
-part proofs/winners
+part proofs/rule_winner, proofs/winners
 
 import ./meaning { Combination, Place, Scope, Section, pairs, weight }
 import ./unnest { Block, Cap, Dialect, Group, Grouping, Item, Rule, Traced, cascade }

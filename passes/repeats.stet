@@ -6,10 +6,9 @@ part proofs/repeats
 
 import ../proved { Query }
 import ../unnest {
-  Dialect, Group, Rule, Shared, Traced, WrongSources, cascade, has_each_once, has_no_repeats,
+  Dialect, Group, Rule, Shared, Traced, WrongSources, has_each_once, has_no_repeats,
   is_group_without_repeats, is_rule_without_repeats,
 }
-import ./sharing
 
 pub fn from_rules<D: Dialect of Key>(dialect: D, take rules: List<Rule<D>>) -> List<Rule<D>> {
   claim result.size == (old rules).size
@@ -53,17 +52,17 @@ pub fn from_groups<D: Dialect of Key>(dialect: D, take groups: List<Group<D>>) -
 
 fn from_rule<D: Dialect of Key>(dialect: D, take rule: Rule<D>) -> Rule<D> {
   claim is_rule_without_repeats(dialect, result, old rule)
-  claim every property: D.Property {
-    identical(last_to_set(dialect, result, property), last_to_set(dialect, old rule, property))
+  claim every query: Query<D> {
+    identical(query.rule_winner(dialect, result), query.rule_winner(dialect, old rule))
   }
 
   kept = kept_declarations(dialect, rule.declarations.map(traced => traced.declaration))
   proof all_are_kept(kept, rule.declarations.size)
   tidied = Rule { ..rule, declarations: picked(rule.declarations, kept) }
-  prove every property: D.Property {
-    identical(last_to_set(dialect, tidied, property), last_to_set(dialect, old rule, property))
+  prove every query: Query<D> {
+    identical(query.rule_winner(dialect, tidied), query.rule_winner(dialect, old rule))
   } by {
-    last_setter_stays(dialect, property, tidied, old rule, kept)
+    last_setter_stays(dialect, query, tidied, old rule, kept)
   }
 
   tidied

@@ -4,8 +4,8 @@ part proofs/sharing
 
 import ../proved { Query }
 import ../unnest {
-  Cap, Dialect, Group, Grouping, Rule, Shared, Target, Traced, cascade, declarations_for,
-  times_given, times_paired, total_size, ungrouped_size,
+  Cap, Dialect, Group, Grouping, Rule, Shared, Target, Traced, declarations_for, times_given,
+  times_paired, total_size, ungrouped_size,
 }
 import ./setters { Setters }
 
@@ -47,10 +47,10 @@ pub fn share<D: Grouping of Key>(
     prove every query: Query<D> {
       identical(
         query.flat_winner(dialect, (old rules)[..at + 1]),
-        winner_of(dialect, query, rule) else query.flat_winner(dialect, (old rules)[..at]),
+        query.rule_winner(dialect, rule) else query.flat_winner(dialect, (old rules)[..at]),
       )
     } by {
-      last_rule_wins(dialect, query, (old rules)[..at + 1])
+      proved.last_rule_wins(dialect, query, (old rules)[..at + 1])
     }
 
     sharer.add(dialect, rule, cap)
@@ -68,7 +68,7 @@ fn Sharer.add(edit self, dialect: D, take rule: Rule<D>, cap: Cap?) {
     every query: Query<D> {
       identical(
         query.group_winner(dialect, @groups),
-        winner_of(dialect, query, old rule) else query.group_winner(dialect, old @groups),
+        query.rule_winner(dialect, old rule) else query.group_winner(dialect, old @groups),
       )
     }
   }

@@ -14,10 +14,6 @@ spec fn Query.winner(self, dialect: D, all: [Combination<D>]) -> Traced<D>? {
   own else @winner(dialect, all[..all.size - 1])
 }
 
-spec fn Query.last_setter(self, dialect: D, declarations: [Traced<D>]) -> Traced<D>? {
-  declarations.filter(traced => dialect.properties(traced.declaration).has(@property)).last()
-}
-
 spec fn Query.meets_any(self, alternatives: [[D.Condition]]) -> Bool {
   any conditions in alternatives { @meets(conditions) }
 }
@@ -46,20 +42,9 @@ proof fn winner_of_rules<D: Dialect>(dialect: D, query: Query<D>, rules: [Rule<D
     query.winner(dialect, meaning.as_combinations(rules)),
   )
 
-  if rules.last() is some(rule) {
-    earlier = rules[..rules.size - 1]
-    winner_of_rules(dialect, query, earlier)
-    own = rule.contenders(dialect, query.property)
-    filter_join(
-      cascade(dialect, earlier, query.property),
-      own,
-      each => query.applies(each.conditions, each.selector),
-    )
-    if query.applies(rule.conditions, rule.selector) {
-      filter_all(own, each => query.applies(each.conditions, each.selector))
-    } else {
-      filter_none(own, each => query.applies(each.conditions, each.selector))
-    }
+  if rules.size > 0 {
+    winner_of_rules(dialect, query, rules[..rules.size - 1])
+    last_rule_wins(dialect, query, rules)
   }
 }
 

@@ -20,10 +20,6 @@ proof fn all_are_kept(positions: [Size], size: Size) {
   }
 }
 
-spec fn last_to_set<D: Dialect>(dialect: D, rule: Rule<D>, property: D.Property) -> Traced<D>? {
-  rule.declarations.last_where(each => dialect.properties(each.declaration).has(property))
-}
-
 // The positions are in order, and include that of each item's last copy.
 spec fn has_last_copies<T: Key>(positions: [Size], items: [T]) -> Bool {
   is_ascending(positions)
@@ -43,7 +39,7 @@ proof fn last_match_stays<T: Key>(items: [T], kept: [Size], test: fn(T) -> Bool)
 
 proof fn last_setter_stays<D: Dialect of Key>(
   dialect: D,
-  property: D.Property,
+  query: Query<D>,
   after: Rule<D>,
   before: Rule<D>,
   kept: [Size],
@@ -55,10 +51,13 @@ proof fn last_setter_stays<D: Dialect of Key>(
     identical(after.declarations[index], before.declarations[at])
   }
 
-  claim identical(last_to_set(dialect, after, property), last_to_set(dialect, before, property))
+  claim identical(
+    query.last_setter(dialect, after.declarations),
+    query.last_setter(dialect, before.declarations),
+  )
 
   // Equal declarations set the same properties, whatever their sources.
-  last_match_stays(values, kept, value => dialect.properties(value).has(property))
+  last_match_stays(values, kept, value => dialect.properties(value).has(query.property))
 }
 
 proof fn winner_stays<D: Dialect of Key>(
@@ -95,11 +94,7 @@ proof fn rules_keep_the_winner<D: Dialect of Key>(
 ) {
   require after.size == before.size
   require every at, rule in after {
-    rule.has_target((before[at].conditions, before[at].selector))
-      and identical(
-        last_to_set(dialect, rule, query.property),
-        last_to_set(dialect, before[at], query.property),
-      )
+    identical(query.rule_winner(dialect, rule), query.rule_winner(dialect, before[at]))
   }
 
   claim identical(query.flat_winner(dialect, after), query.flat_winner(dialect, before))
@@ -107,8 +102,8 @@ proof fn rules_keep_the_winner<D: Dialect of Key>(
   last = after.size - 1
   if last >= 0 {
     rules_keep_the_winner(dialect, query, after[..last], before[..last])
-    sharing.last_rule_wins(dialect, query, after)
-    sharing.last_rule_wins(dialect, query, before)
+    proved.last_rule_wins(dialect, query, after)
+    proved.last_rule_wins(dialect, query, before)
   }
 }
 

@@ -58,39 +58,10 @@ spec fn is_like<D: Grouping of Key>(group: Group<D>, rule: Rule<D>) -> Bool {
     }
 }
 
-pub spec fn winner_of<D: Dialect>(dialect: D, query: Query<D>, rule: Rule<D>) -> Traced<D>? {
-  if not query.applies(rule.conditions, rule.selector) { return none }
-  rule.declarations.last_where(each => dialect.properties(each.declaration).has(query.property))
-}
-
-pub proof fn last_rule_wins<D: Dialect>(dialect: D, query: Query<D>, rules: [Rule<D>]) {
-  require rules.size > 0
-
-  spec rule = rules[rules.size - 1]
-  spec earlier = rules[..rules.size - 1]
-
-  claim identical(
-    query.flat_winner(dialect, rules),
-    winner_of(dialect, query, rule) else query.flat_winner(dialect, earlier),
-  )
-
-  own = rule.contenders(dialect, query.property)
-  filter_join(
-    cascade(dialect, earlier, query.property),
-    own,
-    each => query.applies(each.conditions, each.selector),
-  )
-  if query.applies(rule.conditions, rule.selector) {
-    filter_all(own, each => query.applies(each.conditions, each.selector))
-  } else {
-    filter_none(own, each => query.applies(each.conditions, each.selector))
-  }
-}
-
 proof fn starting<D: Grouping of Key>(dialect: D, group: Group<D>, rule: Rule<D>) {
   require is_only(group, rule)
   claim every query: Query<D> {
-    identical(query.winner_in(dialect, group), winner_of(dialect, query, rule))
+    identical(query.winner_in(dialect, group), query.rule_winner(dialect, rule))
   }
 
   claim every property: D.Property {
@@ -126,7 +97,7 @@ proof fn joining<D: Grouping of Key>(
   claim every query: Query<D> {
     identical(
       query.group_winner(dialect, after),
-      winner_of(dialect, query, rule) else query.group_winner(dialect, before),
+      query.rule_winner(dialect, rule) else query.group_winner(dialect, before),
     )
   } by {
     joining_keeps_the_winner(dialect, query, before, after, at, rule)
@@ -163,7 +134,7 @@ proof fn joining_keeps_the_winner<D: Grouping of Key>(
 
   claim identical(
     query.group_winner(dialect, after),
-    winner_of(dialect, query, rule) else query.group_winner(dialect, before),
+    query.rule_winner(dialect, rule) else query.group_winner(dialect, before),
   )
 
   last = before.size - 1
@@ -184,7 +155,7 @@ proof fn last_selector_wins<D: Grouping of Key>(
   require before.has_sources(), is_like(before, rule), has_joined(before, after, rule)
   claim identical(
     query.winner_in(dialect, after),
-    winner_of(dialect, query, rule) else query.winner_in(dialect, before),
+    query.rule_winner(dialect, rule) else query.winner_in(dialect, before),
   )
 }
 
