@@ -81,7 +81,7 @@ fn Sharer.add(edit self, dialect: D, take rule: Rule<D>, cap: Cap?) {
     every target: Target<D> {
       every traced: Traced<D> {
         times_given(@groups, target, traced)
-          == times_given(old @groups, target, traced) + times_in(old rule, target, traced)
+          == times_given(old @groups, target, traced) + times_in_rule(old rule, target, traced)
       }
     }
   }

@@ -22,7 +22,7 @@ spec fn Query.matches_any(self, selectors: [[D.Part]]) -> Bool {
   any selector in selectors { @matched.has(selector) }
 }
 
-proof fn later_wins<D: Dialect>(
+proof fn later_combination_wins<D: Dialect>(
   dialect: D,
   query: Query<D>,
   earlier: [Combination<D>],
@@ -33,7 +33,9 @@ proof fn later_wins<D: Dialect>(
     query.winner(dialect, later) else query.winner(dialect, earlier),
   )
 
-  if later.size > 0 { later_wins(dialect, query, earlier, later[..later.size - 1]) }
+  if later.size > 0 {
+    later_combination_wins(dialect, query, earlier, later[..later.size - 1])
+  }
 }
 
 proof fn winner_of_rules<D: Dialect>(dialect: D, query: Query<D>, rules: [Rule<D>]) {
@@ -94,7 +96,7 @@ proof fn later_section_wins<D: Dialect>(
     query.section_winner(dialect, later) else query.section_winner(dialect, earlier),
   )
 
-  later_wins(dialect, query, meaning.combinations(earlier), meaning.combinations(later))
+  later_combination_wins(dialect, query, meaning.combinations(earlier), meaning.combinations(later))
 }
 
 proof fn winner_of_block<D: Dialect>(
@@ -212,7 +214,7 @@ proof fn winner_of_section<D: Dialect>(dialect: D, query: Query<D>, section: Sec
 
     winner_of_section(dialect, query, earlier)
     winner_of_row(dialect, query, conditions, section.scope.selectors, section.declarations)
-    later_wins(dialect, query, earlier.combinations(), row)
+    later_combination_wins(dialect, query, earlier.combinations(), row)
   }
 }
 

@@ -96,7 +96,7 @@ proof fn winner_of_groups<D: Dialect>(
   if last >= 0 {
     winner_of_groups(listed, query, rules[..last], groups[..last])
     winner_of_group(listed, query, rules[last], groups[last])
-    later_wins(
+    later_contender_wins(
       query,
       cascade(listed, rules[..last], query.property),
       rules[last].contenders(listed, query.property),
@@ -125,7 +125,7 @@ proof fn nobody_wins<D: Dialect>(query: Query<D>, contenders: [Contender<Listed<
   claim winner_among(query, contenders) is none
 }
 
-proof fn later_wins<D: Dialect>(
+proof fn later_contender_wins<D: Dialect>(
   query: Query<D>,
   earlier: [Contender<Listed<D>>],
   later: [Contender<Listed<D>>],
@@ -135,7 +135,9 @@ proof fn later_wins<D: Dialect>(
     winner_among(query, later) else winner_among(query, earlier),
   )
 
-  if later.size > 0 { later_wins(query, earlier, later[..later.size - 1]) }
+  if later.size > 0 {
+    later_contender_wins(query, earlier, later[..later.size - 1])
+  }
 }
 
 // A total is no larger, if it's no larger for any one target.
@@ -239,6 +241,7 @@ proof fn size_of_groups<D: Dialect>(rules: [Rule<Listed<D>>], groups: [Group<D>]
   if last >= 0 { size_of_groups(rules[..last], groups[..last]) }
 }
 
+// `Group.times_given`, for the rule that stands for a group.
 spec fn times_in<D: Grouping of Key>(
   rule: Rule<Listed<D>>,
   target: Target<D>,

@@ -71,7 +71,7 @@ proof fn starting<D: Grouping of Key>(dialect: D, group: Group<D>, rule: Rule<D>
   claim group.ungrouped_size() == rule.size()
   claim every target: Target<D> {
     every traced: Traced<D> {
-      group.times_given(target, traced) == times_in(rule, target, traced)
+      group.times_given(target, traced) == times_in_rule(rule, target, traced)
     }
   }
 }
@@ -108,7 +108,7 @@ proof fn joining<D: Grouping of Key>(
   claim every target: Target<D> {
     every traced: Traced<D> {
       times_given(after, target, traced)
-        == times_given(before, target, traced) + times_in(rule, target, traced)
+        == times_given(before, target, traced) + times_in_rule(rule, target, traced)
     }
   } by {
     last_selector_counts(before[at], after[at], rule, target, traced)
@@ -159,7 +159,12 @@ proof fn last_selector_wins<D: Grouping of Key>(
   )
 }
 
-spec fn times_in<D: Grouping of Key>(rule: Rule<D>, target: Target<D>, traced: Traced<D>) -> Int {
+// How many times the rule gives this declaration, from this source, to a target.
+spec fn times_in_rule<D: Grouping of Key>(
+  rule: Rule<D>,
+  target: Target<D>,
+  traced: Traced<D>,
+) -> Int {
   if rule.has_target(target) { rule.declarations.count_of(traced) } else { 0 }
 }
 
@@ -173,7 +178,7 @@ proof fn last_selector_counts<D: Grouping of Key>(
   require before.has_sources(), is_like(before, rule), has_joined(before, after, rule)
   decreases rule.declarations.size
   claim after.times_given(target, traced)
-    == before.times_given(target, traced) + times_in(rule, target, traced)
+    == before.times_given(target, traced) + times_in_rule(rule, target, traced)
 
   last = rule.declarations.size - 1
   if last >= 0 {
