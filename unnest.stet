@@ -4,6 +4,9 @@
 
 pub module
 
+// These define the terms that the claims use. You don't need them to call the package.
+part definitions/flattening, definitions/grouping, definitions/repeats
+
 must only panic explicitly
 must terminate
 
@@ -304,205 +307,4 @@ pub fn expanded_size<D: Dialect>(dialect: D, blocks: [Block<D>]) -> Int fails No
   claim if fails NoParent(orphan) { meaning.orphans(blocks).first() == orphan.source }
 
   counting.size(Outline.of(blocks, dialect.joiner()))
-}
-
-// The claims above are written in terms of these definitions, which are never compiled.
-
-pub spec fn total_size<D: Dialect>(rules: [Rule<D>]) -> Int { rules.sum(rule => rule.size()) }
-
-pub spec fn Rule.size(self) -> Int { 1 + @conditions.size + @selector.size + @declarations.size }
-
-pub spec fn are_consistent<D: Dialect>(dialect: D, rules: [Rule<D>]) -> Bool {
-  every rule in rules { not dialect.is_contradictory(rule.conditions, rule.selector) }
-}
-
-// One declaration, and where it applies.
-pub spec data Contender<D: Dialect> {
-  conditions: [D.Condition],
-  selector: [D.Part],
-  traced: Traced<D>,
-}
-
-// Everything that sets a property, in order. An engine gives the property to the last that applies,
-// so two lists of rules mean the same if they have the same cascades.
-pub spec fn cascade<D: Dialect>(
-  dialect: D,
-  rules: [Rule<D>],
-  property: D.Property,
-) -> [Contender<D>] {
-  rules.flat_map(rule => rule.contenders(dialect, property))
-}
-
-pub spec fn Rule.contenders(self, dialect: D, property: D.Property) -> [Contender<D>] {
-  @declarations
-    .filter(traced => dialect.properties(traced.declaration).has(property))
-    .map(traced => Contender { conditions: @conditions, selector: @selector, traced })
-}
-
-// A rule's conditions and selector.
-pub type Target<D: Dialect> = (List<D.Condition>, List<D.Part>)
-
-pub spec fn Rule.has_target(self, target: Target<D>) -> Bool {
-  @conditions == target.0 and @selector == target.1
-}
-
-// Every declaration that has this target, in order. Unlike a cascade, it includes those that set no
-// property, such as comments.
-pub spec fn declarations_for<D: Dialect>(rules: [Rule<D>], target: Target<D>) -> [Traced<D>] {
-  rules.flat_map(rule => if rule.has_target(target) { rule.declarations } else { [] })
-}
-
-// Two rules with the same target are only apart if a rule between them is in the way.
-pub spec fn is_fully_merged<D: Dialect>(dialect: D, rules: [Rule<D>]) -> Bool {
-  every later, rule in rules {
-    every earlier in 0..later {
-      if rules[earlier].has_target((rule.conditions, rule.selector)) {
-        any between in earlier + 1..later { rules[between].competes_with(dialect, rule) }
-      }
-    }
-  }
-}
-
-pub spec fn Rule.competes_with(self, dialect: D, other: Rule<D>) -> Bool {
-  any property: D.Property { @sets(dialect, property) and other.sets(dialect, property) }
-}
-
-pub spec fn Rule.sets(self, dialect: D, property: D.Property) -> Bool {
-  @contenders(dialect, property).size > 0
-}
-
-pub spec fn Group.is_well_formed<D: Grouping of Key>(self, dialect: D, cap: Cap?) -> Bool {
-  may_be_listed(dialect, @selectors, cap) and @has_sources()
-}
-
-// A list isn't empty or over the cap, and a lone selector has it to itself.
-pub spec fn may_be_listed<D: Grouping of Key>(
-  dialect: D,
-  selectors: [List<D.Part>],
-  cap: Cap?,
-) -> Bool {
-  selectors.size >= 1
-    and (if cap is some(most) { selectors.size <= most })
-    and (selectors.size == 1
-      or every selector in selectors { selector.size > 0 and not dialect.stands_alone(selector) })
-}
-
-pub spec fn Group.has_sources(self) -> Bool {
-  every shared in @declarations { shared.sources.size == @selectors.size }
-}
-
-// The size that the groups would have, if each were written out as a rule for each selector.
-pub spec fn ungrouped_size<D: Dialect>(groups: [Group<D>]) -> Int {
-  groups.sum(group => group.ungrouped_size())
-}
-
-pub spec fn Group.ungrouped_size(self) -> Int {
-  @selectors.sum(selector => 1 + @conditions.size + selector.size)
-    + @declarations.sum(shared => shared.sources.size)
-}
-
-// How many times the groups give this declaration, from this source, to a target.
-pub spec fn times_given<D: Grouping of Key>(
-  groups: [Group<D>],
-  target: Target<D>,
-  traced: Traced<D>,
-) -> Int {
-  groups.sum(group => group.times_given(target, traced))
-}
-
-pub spec fn Group.times_given<D: Grouping of Key>(
-  self,
-  target: Target<D>,
-  traced: Traced<D>,
-) -> Int {
-  if @conditions != target.0 { return 0 }
-  @declarations.sum(shared => {
-    if shared.declaration != traced.declaration { return 0 }
-    times_paired(@selectors, shared.sources, target.1, traced.source)
-  })
-}
-
-// How many positions have both this selector and this source.
-pub spec fn times_paired<Part: Key, Source: Key>(
-  selectors: [List<Part>],
-  sources: [Source],
-  selector: List<Part>,
-  source: Source,
-) -> Int {
-  claim result >= 0
-
-  last = selectors.size - 1
-  if last < 0 or sources.size != selectors.size { return 0 }
-  times_paired(selectors[..last], sources[..last], selector, source)
-    + if selectors[last] == selector and sources[last] == source { 1 } else { 0 }
-}
-
-// Only repeats have gone from the given rule, and all of them have.
-pub spec fn is_rule_without_repeats<D: Dialect of Key>(
-  dialect: D,
-  rule: Rule<D>,
-  given: Rule<D>,
-) -> Bool {
-  values = given.declarations.map(traced => traced.declaration)
-  rule.has_target((given.conditions, given.selector))
-    and has_each_once(dialect, rule.declarations.map(traced => traced.declaration), values)
-    and (every traced in rule.declarations { given.declarations.has(traced) })
-    and if has_no_repeats(dialect, values) { identical(rule, given) }
-}
-
-// The same for a group. Each selector and declaration still has a source that the two had.
-pub spec fn is_group_without_repeats<D: Dialect of Key>(
-  dialect: D,
-  group: Group<D>,
-  given: Group<D>,
-) -> Bool {
-  values = given.declarations.map(shared => shared.declaration)
-  group.conditions == given.conditions
-    and group.selectors.all_distinct(selector => selector)
-    and (every selector: List<D.Part> {
-      group.selectors.has(selector) == given.selectors.has(selector)
-    })
-    and has_each_once(dialect, group.declarations.map(shared => shared.declaration), values)
-    and group.has_sources()
-    and (every at, selector in group.selectors {
-      every shared in group.declarations {
-        gives(given, selector, shared.declaration, shared.sources[at])
-      }
-    })
-    and if has_no_repeats(dialect, values) and given.selectors.all_distinct(selector => selector) {
-      identical(group, given)
-    }
-}
-
-// Each of the given declarations is kept once, or as often as it's given if it sets nothing.
-pub spec fn has_each_once<D: Dialect of Key>(
-  dialect: D,
-  kept: [D.Declaration],
-  given: [D.Declaration],
-) -> Bool {
-  every declaration: D.Declaration {
-    times = given.count_of(declaration)
-    kept.count_of(declaration)
-      == if dialect.properties(declaration).is_empty() { times } else { min(times, 1) }
-  }
-}
-
-pub spec fn has_no_repeats<D: Dialect of Key>(dialect: D, declarations: [D.Declaration]) -> Bool {
-  every at, declaration in declarations {
-    dialect.properties(declaration).is_empty() or not declarations[at + 1..].has(declaration)
-  }
-}
-
-// Whether the group gives this selector this declaration, from this source.
-pub spec fn gives<D: Dialect of Key>(
-  group: Group<D>,
-  selector: List<D.Part>,
-  declaration: D.Declaration,
-  source: D.Source,
-) -> Bool {
-  any shared in group.declarations {
-    shared.declaration == declaration and any at in 0..group.selectors.size {
-      group.selectors[at] == selector and shared.sources.get(at) == source
-    }
-  }
 }
