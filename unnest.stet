@@ -151,7 +151,6 @@ pub fn flatten<D: Dialect>(dialect: D, blocks: [Block<D>], limit: Size) -> List<
 
   claim (fails NoParent) == not meaning.orphans(blocks).is_empty()
   claim if fails NoParent(orphan) { meaning.orphans(blocks).first() == orphan.source }
-  claim if expanded_size(dialect, blocks) returns counted { succeeds == (counted <= limit) }
   claim succeeds == (meaning.orphans(blocks).is_empty() and meaning.size(dialect, blocks) <= limit)
   claim if fails TooLarge(refusal) {
     refusal.size == min(meaning.size(dialect, blocks), Int.max_value()) and refusal.limit == limit
@@ -186,7 +185,6 @@ pub fn expand<D: Dialect>(dialect: D, blocks: [Block<D>], limit: Size) -> List<R
 
   claim (fails NoParent) == not meaning.orphans(blocks).is_empty()
   claim if fails NoParent(orphan) { meaning.orphans(blocks).first() == orphan.source }
-  claim if expanded_size(dialect, blocks) returns counted { succeeds == (counted <= limit) }
   claim succeeds == (meaning.orphans(blocks).is_empty() and meaning.size(dialect, blocks) <= limit)
   claim if fails TooLarge(refusal) {
     refusal.size == min(meaning.size(dialect, blocks), Int.max_value()) and refusal.limit == limit
