@@ -1,17 +1,9 @@
-import unnest { Cap, Group, NoParent, TooLarge }
-import ./sheets { Css, flattened, parse, roomy_limit, show_groups }
-
-fn groups_of(text: Str, cap: Cap? = none) -> List<Group<Css>> {
-  unnest.group(Css {}, parse(text), roomy_limit, cap)
+import unnest { Cap, NoParent, TooLarge }
+import ./sheets {
+  Css, flattened, group_sources, grouped, groups_of, parse, roomy_limit, rules_of, show_groups,
 }
 
-fn grouped(text: Str, cap: Cap? = none) -> Text { show_groups(groups_of(text, cap)) }
 fn is_left_alone(text: Str) -> Bool { grouped(text) == text }
-
-// For each group, and each of its declarations, the source for each selector.
-fn sources(groups: [Group<Css>]) -> List<List<List<Int>>> {
-  groups.map(group => group.declarations.map(shared => shared.sources))
-}
 
 test "no rules make no groups" { expect grouped("") == "" }
 
@@ -20,7 +12,7 @@ test "a rule shares a group unless a later one sets its property, from blocks or
   groups = groups_of(text)
   expect show_groups(groups)
     == `a, c { color: red; } b { gap: 0; } d { color: blue; } e { color: red; }`
-  expect sources(groups) == [[[1, 3]], [[2]], [[4]], [[5]]]
+  expect group_sources(groups) == [[[1, 3]], [[2]], [[4]], [[5]]]
   expect unnest.group_rules(Css {}, unnest.expand(Css {}, parse(text), roomy_limit)) == groups
 }
 
@@ -42,7 +34,7 @@ test "rules only share if their conditions and declarations are the same, in the
 test "a selector that's already listed is listed again, with its own source" {
   groups = groups_of(`a, b { x: 1; } a { x: 1; }`)
   expect show_groups(groups) == `a, b, a { x: 1; }`
-  expect sources(groups) == [[[1, 1, 2]]]
+  expect group_sources(groups) == [[[1, 1, 2]]]
 }
 
 test "a selector isn't shared past a shorthand or a longhand of its property" {
@@ -56,10 +48,10 @@ test "a declaration that sets nothing is shared past anything, and is in nothing
 }
 
 test "a rule that was merged before keeps the source of each declaration" {
-  rules = unnest.flatten(Css {}, parse(`a { x: 1; } a { y: 2; } b { x: 1; y: 2; }`), roomy_limit)
+  rules = rules_of(`a { x: 1; } a { y: 2; } b { x: 1; y: 2; }`)
   groups = unnest.group_rules(Css {}, rules)
   expect show_groups(groups) == `a, b { x: 1; y: 2; }`
-  expect sources(groups) == [[[1, 3], [2, 3]]]
+  expect group_sources(groups) == [[[1, 3], [2, 3]]]
 }
 
 test "groups merge around an unrelated nested block, under the same limit as flattening" {
@@ -92,7 +84,7 @@ test "only a property that would move holds a group back, and a shorthand sets s
 test "a merged group has a source for each selector of each declaration" {
   groups = groups_of(`a { x: 1; } b { x: 1; } a { y: 2; } b { y: 2; }`)
   expect show_groups(groups) == `a, b { x: 1; y: 2; }`
-  expect sources(groups) == [[[1, 2], [3, 4]]]
+  expect group_sources(groups) == [[[1, 2], [3, 4]]]
 }
 
 test "groups that merging makes alike aren't shared again" {
@@ -103,7 +95,7 @@ test "groups that merging makes alike aren't shared again" {
 test "contradictory rules are dropped before they're grouped" {
   groups = groups_of(`a, b @ screen, !screen { @ screen { color: red; } }`)
   expect show_groups(groups) == `a, b @ screen { color: red; }`
-  expect sources(groups) == [[[2, 2]]]
+  expect group_sources(groups) == [[[2, 2]]]
   expect grouped(`a, #b, c { &#d { x: 1; } }`) == `a#d, c#d { x: 1; }`
 }
 
@@ -121,7 +113,7 @@ test "a lone selector's group is in the way like any other, but doesn't hide an 
 test "a full group is followed by a new one, which later rules can share" {
   groups = groups_of(`a, b, c, d, e { color: red; } f { color: red; }`, cap: 2)
   expect show_groups(groups) == `a, b { color: red; } c, d { color: red; } e, f { color: red; }`
-  expect sources(groups) == [[[1, 1]], [[1, 1]], [[1, 2]]]
+  expect group_sources(groups) == [[[1, 1]], [[1, 1]], [[1, 2]]]
 }
 
 test "a repeated selector counts toward the cap, and full groups still merge" {

@@ -1,4 +1,5 @@
-// A limit is there to bound memory, so these run the package with little of it.
+// The limit counts values and not their bytes, so it doesn't bound memory. These check what does
+// take little: counting, refusing, shorthands and values in a Frozen.
 
 import tasks { Limits }
 import unnest { Block, Dialect, Grouping, Item, Piece, TooLarge }

@@ -1,6 +1,6 @@
 // A small dialect of CSS, so that the tests can give blocks and rules as text.
 
-import unnest { Block, Dialect, Group, Grouping, Item, Piece, Rule }
+import unnest { Block, Cap, Dialect, Group, Grouping, Item, Piece, Rule }
 
 pub const roomy_limit = 1_000_000
 
@@ -106,5 +106,22 @@ fn show_one(selectors: [List<Char>], conditions: [Text], declarations: [Text]) -
   text + "}"
 }
 
+// For each rule, the source of each of its declarations.
+pub fn rule_sources(rules: [Rule<Css>]) -> List<List<Int>> {
+  rules.map(rule => rule.declarations.map(traced => traced.source))
+}
+
+// For each group, and each of its declarations, the source for each selector.
+pub fn group_sources(groups: [Group<Css>]) -> List<List<List<Int>>> {
+  groups.map(group => group.declarations.map(shared => shared.sources))
+}
+
+pub fn rules_of(text: Str) -> List<Rule<Css>> { unnest.flatten(Css {}, parse(text), roomy_limit) }
+
+pub fn groups_of(text: Str, cap: Cap? = none) -> List<Group<Css>> {
+  unnest.group(Css {}, parse(text), roomy_limit, cap)
+}
+
 pub fn expanded(text: Str) -> Text { show(unnest.expand(Css {}, parse(text), roomy_limit)) }
-pub fn flattened(text: Str) -> Text { show(unnest.flatten(Css {}, parse(text), roomy_limit)) }
+pub fn flattened(text: Str) -> Text { show(rules_of(text)) }
+pub fn grouped(text: Str, cap: Cap? = none) -> Text { show_groups(groups_of(text, cap)) }
