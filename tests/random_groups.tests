@@ -1,62 +1,12 @@
 // Compares grouping and leaving out repeats with their models, and checks the rules that must hold
 // without the models' help.
 
-import random { Rng }
-import unnest { Block, Cap, Dialect, Group, Grouping, Rule, TooLarge, Traced }
+import random
+import unnest { Block, Cap, Dialect, Group, Rule, TooLarge, Traced }
 import ./model { or_one_empty }
-import ./random_sheets { random_blocks }
+import ./sheet_generator { random_blocks }
 import ./sheets { Css, roomy_limit }
-
-// A declaration sets the properties that it lists, which may be none or several.
-data Toy { lone: List<List<Int>> }
-
-Toy is Dialect {
-  Part = Int
-  Condition = Int
-  Declaration = List<Int>
-  Property = Int
-  Source = Int
-
-  fn properties(self, declaration: List<Int>) -> List<Int> { declaration }
-  fn is_contradictory(self, _conditions: [Int], _selector: [Int]) -> Bool { false }
-}
-
-Toy is Grouping {
-  fn stands_alone(self, selector: [Int]) -> Bool { @lone.any(each => each == selector) }
-}
-
-data Case { dialect: Toy, rules: List<Rule<Toy>>, cap: Cap? }
-
-fn numbers(edit rng: Rng, longest: Int, below: Int) -> List<Int> {
-  List.filled_by(rng.below(longest + 1), _ => rng.below(below))
-}
-
-// Rules are drawn from a few lists of selectors and of declarations, so that both steps have work.
-// Any list can be empty or repetitive, which includes rules that no expansion makes.
-fn random_case(edit rng: Rng) -> Case {
-  lists = List.filled_by(3, _ => List.filled_by(1 + rng.below(3), _ => numbers(edit rng, 3, 2)))
-  bodies = List.filled_by(5, _ => List.filled_by(rng.below(3), _ => numbers(edit rng, 2, 6)))
-  var rules = List<Rule<Toy>>()
-  for _ in 0..rng.below(12) {
-    conditions = numbers(edit rng, 2 * rng.below(2), 2)
-    body = bodies[rng.below(bodies.size)]
-    for selector in lists[rng.below(lists.size)] {
-      declarations = body.map(declaration => Traced<Toy> { declaration, source: rng.below(1000) })
-      rules.push(Rule { conditions, selector, declarations })
-    }
-  }
-
-  Case {
-    dialect: Toy { lone: List.filled_by(rng.below(3), _ => numbers(edit rng, 2, 2)) },
-    rules,
-    cap: if rng.below(2) == 0 { none } else { Cap.of(1 + rng.below(4)) },
-  }
-}
-
-fn random_cases(seed: u64) -> List<Case> {
-  var rng = random.new(seed)
-  List.filled_by(8, _ => random_case(edit rng))
-}
+import ./toy { RuleCase, Setting, Toy, numbers, rule_cases }
 
 // One rule for each selector.
 fn ungrouped<D: Dialect>(groups: [Group<D>]) -> List<Rule<D>> {
@@ -70,13 +20,13 @@ fn ungrouped<D: Dialect>(groups: [Group<D>]) -> List<Rule<D>> {
 }
 
 test "any rules are grouped as the model does" (seed: u64) {
-  for Case { dialect, rules, cap } in random_cases(seed) {
+  for RuleCase { dialect, rules, cap } in rule_cases(seed) {
     expect unnest.group_rules(dialect, rules, cap) == model.group(dialect, rules, cap)
   }
 }
 
 test "with a cap of 1, any rules are only merged" (seed: u64) {
-  for Case { dialect, rules, .. } in random_cases(seed) {
+  for RuleCase { dialect, rules, .. } in rule_cases(seed) {
     groups = unnest.group_rules(dialect, rules, cap: 1)
     expect groups.all(group => group.selectors.size == 1)
     expect ungrouped(groups) == unnest.merge(dialect, rules)
@@ -91,7 +41,7 @@ fn winners(rules: [Rule<Toy>], facts: [Int], matched: [List<Int>]) -> Map<Int, T
     }
 
     for traced in rule.declarations {
-      for property in traced.declaration { won[property] = traced }
+      for property in traced.declaration.sets { won[property] = traced }
     }
   }
 
@@ -100,10 +50,10 @@ fn winners(rules: [Rule<Toy>], facts: [Int], matched: [List<Int>]) -> Map<Int, T
 
 test "each property goes to the same declaration and source, whatever matches" (seed: u64) {
   var rng = random.new(seed)
-  for Case { dialect, rules, cap } in random_cases(seed) {
+  for RuleCase { dialect, rules, cap } in rule_cases(seed) {
     regrouped = ungrouped(unnest.group_rules(dialect, rules, cap))
     for _ in 0..8 {
-      facts = numbers(edit rng, 4, 2)
+      facts = numbers(edit rng, 4, below: 2)
       matched = rules.map(rule => rule.selector).filter(_ => rng.below(4) == 0)
       expect winners(regrouped, facts, matched) == winners(rules, facts, matched)
     }
@@ -120,7 +70,7 @@ fn tally(rules: [Rule<Toy>]) -> Map<(List<Int>, List<Int>, Traced<Toy>), Int> {
 }
 
 test "every selector keeps just its own declarations, with their sources" (seed: u64) {
-  for Case { dialect, rules, cap } in random_cases(seed) {
+  for RuleCase { dialect, rules, cap } in rule_cases(seed) {
     expect tally(ungrouped(unnest.group_rules(dialect, rules, cap))) == tally(rules)
   }
 }
@@ -168,7 +118,7 @@ test "a written declaration comes out at most once for each combination of condi
 }
 
 test "repeats are left out as the models do" (seed: u64) {
-  for Case { dialect, rules, cap } in random_cases(seed) {
+  for RuleCase { dialect, rules, cap } in rule_cases(seed) {
     merged = unnest.merge(dialect, rules)
     expect unnest.rules_without_repeats(dialect, merged)
       == merged.map(rule => model.rule_without_repeats(dialect, rule))
@@ -180,27 +130,28 @@ test "repeats are left out as the models do" (seed: u64) {
 }
 
 // What each selector has under each list of conditions, however often and from whichever sources.
-fn given(rules: [Rule<Toy>]) -> Set<(List<Int>, List<Int>, List<Int>)> {
+fn given(rules: [Rule<Toy>]) -> Set<(List<Int>, List<Int>, Setting)> {
   Set.of(tally(rules).keys().map(key => (key.0, key.1, key.2.declaration)))
 }
 
 test "without repeats, each selector has the same declarations, and the same ones win" (seed: u64) {
   var rng = random.new(seed)
-  for Case { dialect, rules, cap } in random_cases(seed) {
+  for RuleCase { dialect, rules, cap } in rule_cases(seed) {
     flat = unnest.rules_without_repeats(dialect, unnest.merge(dialect, rules))
     groups = unnest.groups_without_repeats(dialect, unnest.group_rules(dialect, rules, cap))
     expect groups.all(group => Set.of(group.selectors).size == group.selectors.size)
 
     for tidied in [flat, ungrouped(groups)] {
       for rule in tidied {
-        setters = rule.declarations.map(traced => traced.declaration).filter(sets => sets.size > 0)
+        setters =
+          rule.declarations.map(traced => traced.declaration).filter(each => each.sets.size > 0)
         expect Set.of(setters).size == setters.size
       }
 
       expect given(tidied) == given(rules)
       expect Set.of(tally(rules).keys()).has_all(Set.of(tally(tidied).keys()))
       for _ in 0..8 {
-        facts = numbers(edit rng, 4, 2)
+        facts = numbers(edit rng, 4, below: 2)
         matched = rules.map(rule => rule.selector).filter(_ => rng.below(4) == 0)
         expect winners(tidied, facts, matched) == winners(rules, facts, matched)
       }
