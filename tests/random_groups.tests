@@ -1,23 +1,12 @@
-// Compares grouping and leaving out repeats with their models, and checks the rules that must hold
-// without the models' help.
+// Compares grouping with its model, and checks the rules that must hold without the model's help.
 
 import random
-import unnest { Block, Cap, Dialect, Group, Rule, TooLarge, Traced }
+import unnest { Block, Cap, TooLarge }
 import ./model { or_one_empty }
+import ./outcomes { expect_same_winners, tally, ungrouped }
 import ./sheet_generator { random_blocks }
 import ./sheets { Css, roomy_limit }
-import ./toy { RuleCase, Setting, Toy, numbers, rule_cases }
-
-// One rule for each selector.
-fn ungrouped<D: Dialect>(groups: [Group<D>]) -> List<Rule<D>> {
-  groups.flat_map(group => List.filled_by(group.selectors.size, at => Rule<D> {
-    conditions: group.conditions,
-    selector: group.selectors[at],
-    declarations: group.declarations.map(shared => {
-      Traced<D> { declaration: shared.declaration, source: shared.sources[at] }
-    }),
-  }))
-}
+import ./toy { RuleCase, rule_cases }
 
 test "any rules are grouped as the model does" (seed: u64) {
   for RuleCase { dialect, rules, cap } in rule_cases(seed) {
@@ -33,40 +22,11 @@ test "with a cap of 1, any rules are only merged" (seed: u64) {
   }
 }
 
-fn winners(rules: [Rule<Toy>], facts: [Int], matched: [List<Int>]) -> Map<Int, Traced<Toy>> {
-  var won = Map<Int, Traced<Toy>>()
-  for rule in rules {
-    if not (rule.conditions.all(each => facts.has(each)) and matched.has(rule.selector)) {
-      continue
-    }
-
-    for traced in rule.declarations {
-      for property in traced.declaration.sets { won[property] = traced }
-    }
-  }
-
-  won
-}
-
 test "each property goes to the same declaration and source, whatever matches" (seed: u64) {
   var rng = random.new(seed)
   for RuleCase { dialect, rules, cap } in rule_cases(seed) {
-    regrouped = ungrouped(unnest.group_rules(dialect, rules, cap))
-    for _ in 0..8 {
-      facts = numbers(edit rng, 4, below: 2)
-      matched = rules.map(rule => rule.selector).filter(_ => rng.below(4) == 0)
-      expect winners(regrouped, facts, matched) == winners(rules, facts, matched)
-    }
+    expect_same_winners(edit rng, ungrouped(unnest.group_rules(dialect, rules, cap)), rules)
   }
-}
-
-fn tally(rules: [Rule<Toy>]) -> Map<(List<Int>, List<Int>, Traced<Toy>), Int> {
-  var counts = Map<(List<Int>, List<Int>, Traced<Toy>), Int>()
-  for rule in rules {
-    for traced in rule.declarations { counts.increment((rule.conditions, rule.selector, traced)) }
-  }
-
-  counts
 }
 
 test "every selector keeps just its own declarations, with their sources" (seed: u64) {
@@ -115,46 +75,4 @@ test "a written declaration comes out at most once for each combination of condi
   }
 
   expect grouped.all((key, count) => written.get(key) is some(most) and count <= most)
-}
-
-test "repeats are left out as the models do" (seed: u64) {
-  for RuleCase { dialect, rules, cap } in rule_cases(seed) {
-    merged = unnest.merge(dialect, rules)
-    expect unnest.rules_without_repeats(dialect, merged)
-      == merged.map(rule => model.rule_without_repeats(dialect, rule))
-
-    groups = unnest.group_rules(dialect, rules, cap)
-    expect unnest.groups_without_repeats(dialect, groups)
-      == groups.map(group => model.group_without_repeats(dialect, group))
-  }
-}
-
-// What each selector has under each list of conditions, however often and from whichever sources.
-fn given(rules: [Rule<Toy>]) -> Set<(List<Int>, List<Int>, Setting)> {
-  Set.of(tally(rules).keys().map(key => (key.0, key.1, key.2.declaration)))
-}
-
-test "without repeats, each selector has the same declarations, and the same ones win" (seed: u64) {
-  var rng = random.new(seed)
-  for RuleCase { dialect, rules, cap } in rule_cases(seed) {
-    flat = unnest.rules_without_repeats(dialect, unnest.merge(dialect, rules))
-    groups = unnest.groups_without_repeats(dialect, unnest.group_rules(dialect, rules, cap))
-    expect groups.all(group => Set.of(group.selectors).size == group.selectors.size)
-
-    for tidied in [flat, ungrouped(groups)] {
-      for rule in tidied {
-        setters =
-          rule.declarations.map(traced => traced.declaration).filter(each => each.sets.size > 0)
-        expect Set.of(setters).size == setters.size
-      }
-
-      expect given(tidied) == given(rules)
-      expect Set.of(tally(rules).keys()).has_all(Set.of(tally(tidied).keys()))
-      for _ in 0..8 {
-        facts = numbers(edit rng, 4, below: 2)
-        matched = rules.map(rule => rule.selector).filter(_ => rng.below(4) == 0)
-        expect winners(tidied, facts, matched) == winners(rules, facts, matched)
-      }
-    }
-  }
 }
