@@ -28,6 +28,8 @@ pub fn merge<D: Dialect>(dialect: D, take rules: List<Rule<D>>) -> List<Rule<D>>
     identical(declarations_for(result, target), declarations_for(old rules, target))
   }
 
+  // This and the other claims about `count_with` are for group_merging. They show it that merging
+  // makes no new list of selectors, and doesn't add to the groups' size.
   claim every target: Target<D> { count_with(result, target) <= count_with(old rules, target) }
 
   var merger = Merger<D> { rules: [], last_with_target: Map(), setters: Setters() }
@@ -89,30 +91,7 @@ fn Merger.add(edit self, dialect: D, take rule: Rule<D>) {
       and not @setters.blocks(dialect, rule, earlier) {
     @setters.record(dialect, rule, earlier)
     @rules[earlier].declarations.append(take rule.declarations)
-    proof if was_indexed {
-      prove every property: D.Property {
-        identical(
-          @rules[earlier].contenders(dialect, property),
-          (old @rules)[earlier].contenders(dialect, property)
-            + (old rule).contenders(dialect, property),
-        )
-      }
-
-      prove every property: D.Property {
-        identical(
-          cascade(dialect, @rules, property),
-          cascade(dialect, old @rules, property) + (old rule).contenders(dialect, property),
-        )
-      } by {
-        cascade_grows(dialect, old @rules, @rules, earlier, old rule, property)
-      }
-
-      prove every other: Target<D> {
-        identical(declarations_for(@rules, other), declarations_for(old @rules + [old rule], other))
-      } by {
-        declarations_grow(old @rules, @rules, earlier, old rule, other)
-      }
-    }
+    proof if was_indexed { moving_up(dialect, old @rules, @rules, earlier, old rule) }
   } else {
     @setters.record(dialect, rule, @rules.size)
     @last_with_target.put(target, @rules.size)
@@ -120,6 +99,7 @@ fn Merger.add(edit self, dialect: D, take rule: Rule<D>) {
   }
 }
 
+// How many rules have this target.
 pub spec fn count_with<D: Dialect>(rules: [Rule<D>], target: Target<D>) -> Int {
   rules.count(rule => rule.has_target(target))
 }

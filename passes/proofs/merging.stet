@@ -23,6 +23,48 @@ spec fn Merger.knows_setter(self, dialect: D, property: D.Property) -> Bool {
     and every later in last + 1..@rules.size { not @rules[later].sets(dialect, property) }
 }
 
+// Moving a rule's declarations up is like adding the rule at the end, if they pass no rule that has
+// their target or sets one of their properties.
+proof fn moving_up<D: Dialect>(
+  dialect: D,
+  before: [Rule<D>],
+  after: [Rule<D>],
+  at: Int,
+  moved: Rule<D>,
+) {
+  spec own = (moved.conditions, moved.selector)
+
+  require 0 <= at < before.size, after.size == before.size
+  require identical(after, before.with_item_at(at, after[at]))
+  require before[at].has_target(own), after[at].has_target(own)
+  require identical(after[at].declarations, before[at].declarations + moved.declarations)
+  require every later in at + 1..before.size {
+    not before[later].has_target(own) and not before[later].competes_with(dialect, moved)
+  }
+
+  claim every property: D.Property {
+    identical(
+      after[at].contenders(dialect, property),
+      before[at].contenders(dialect, property) + moved.contenders(dialect, property),
+    )
+  }
+
+  claim every property: D.Property {
+    identical(
+      cascade(dialect, after, property),
+      cascade(dialect, before, property) + moved.contenders(dialect, property),
+    )
+  } by {
+    cascade_grows(dialect, before, after, at, moved, property)
+  }
+
+  claim every target: Target<D> {
+    identical(declarations_for(after, target), declarations_for(before + [moved], target))
+  } by {
+    declarations_grow(before, after, at, moved, target)
+  }
+}
+
 // Adding contenders to one rule adds them to the end of the cascade, if no later rule has any.
 proof fn cascade_grows<D: Dialect>(
   dialect: D,
