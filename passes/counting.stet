@@ -32,7 +32,9 @@ pub fn size<D: Dialect>(outline: Outline<D>) -> Int {
 
 fn tally_scopes<D: Dialect>(outline: Outline<D>) -> List<ScopeTally> {
   claim result.size == outline.headers.size
-  claim every at, scope in result { scope.counts(ScopeExtent.of(scope_of(outline.headers, at))) }
+  claim every at, scope in result {
+    scope.counts(ScopeExtent.of(scope_of(outline.headers, outline.joiner, at)))
+  }
 
   top = ScopeTally { conditions: Tally.single(0), selectors: Tally.single(0) }
   var scopes = List<ScopeTally>()
@@ -40,30 +42,31 @@ fn tally_scopes<D: Dialect>(outline: Outline<D>) -> List<ScopeTally> {
     // A parent comes before its children, so its tally is already right.
     invariant scopes.size == done
     invariant every at, scope in scopes {
-      scope.counts(ScopeExtent.of(scope_of(outline.headers, at)))
+      scope.counts(ScopeExtent.of(scope_of(outline.headers, outline.joiner, at)))
     }
 
     outer = if header.parent is some(parent) { scopes[parent] } else { top }
+    joiner = outline.joiner_for(header.parent)
     proof if header.parent is some(parent) {
-      extents.measures_scope(scope_of(outline.headers, parent), header)
+      extents.measures_scope(scope_of(outline.headers, outline.joiner, parent), header, joiner)
     } else {
-      extents.measures_scope(top_scope<D>(), header)
+      extents.measures_scope(top_scope<D>(), header, joiner)
     }
 
-    scopes.push(outer.enter(header))
+    scopes.push(outer.enter(header, joiner))
   }
 
   scopes
 }
 
-fn ScopeTally.enter<D: Dialect>(self, header: Header<D>) -> ScopeTally {
+fn ScopeTally.enter<D: Dialect>(self, header: Header<D>, joiner: [D.Part]?) -> ScopeTally {
   claim every exact: ScopeExtent {
-    if @counts(exact) { result.counts(exact.enter(header)) }
+    if @counts(exact) { result.counts(exact.enter(header, joiner)) }
   }
 
   ScopeTally {
     conditions: @conditions.product(tally_conditions(header.conditions)),
-    selectors: tally_selectors(header.selectors, @selectors, header.joiner),
+    selectors: tally_selectors(header.selectors, @selectors, joiner),
   }
 }
 

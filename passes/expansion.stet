@@ -41,24 +41,26 @@ pub fn rules<D: Dialect>(dialect: D, outline: Outline<D>, limit: ProofOnly<Size>
 
 fn scopes_of<D: Dialect>(outline: Outline<D>) -> List<Scope<D>> {
   claim result.size == outline.headers.size
-  claim every at, scope in result { identical(scope.meaning(), scope_of(outline.headers, at)) }
+  claim every at, scope in result {
+    identical(scope.meaning(), scope_of(outline.headers, outline.joiner, at))
+  }
 
   top = Scope<D> { conditions: [[]], selectors: [[]] }
   var scopes = List<Scope<D>>()
   for header in outline.headers {
     outer = if header.parent is some(parent) { scopes[parent] } else { top }
-    scopes.push(outer.enter(header))
+    scopes.push(outer.enter(header, outline.joiner_for(header.parent)))
   }
 
   scopes
 }
 
-fn Scope.enter(self, header: Header<D>) -> Scope<D> {
-  claim identical(result.meaning(), header.scope_in(@meaning()))
+fn Scope.enter(self, header: Header<D>, joiner: [D.Part]?) -> Scope<D> {
+  claim identical(result.meaning(), header.scope_in(@meaning(), joiner))
 
   Scope {
     conditions: alternatives.product(@conditions, header.conditions),
-    selectors: alternatives.resolve(header.selectors, @selectors, header.joiner),
+    selectors: alternatives.resolve(header.selectors, @selectors, joiner),
   }
 }
 

@@ -65,10 +65,14 @@ pub spec fn ScopeExtent.of<D: Dialect>(scope: Scope<D>) -> ScopeExtent {
   ScopeExtent { conditions: Extent.of(scope.conditions), selectors: Extent.of(scope.selectors) }
 }
 
-pub spec fn ScopeExtent.enter<D: Dialect>(self, header: Header<D>) -> ScopeExtent {
+pub spec fn ScopeExtent.enter<D: Dialect>(
+  self,
+  header: Header<D>,
+  joiner: [D.Part]?,
+) -> ScopeExtent {
   ScopeExtent {
     conditions: @conditions.product(Extent.of(header.conditions)),
-    selectors: of_selectors(header.selectors, @selectors, header.joiner),
+    selectors: of_selectors(header.selectors, @selectors, joiner),
   }
 }
 
@@ -79,11 +83,12 @@ pub spec fn ScopeExtent.size_of_rules(self, declarations: Int) -> Int {
   @conditions.product(@selectors).product(Extent.single(1 + declarations)).items
 }
 
-pub proof fn measures_scope<D: Dialect>(outer: Scope<D>, header: Header<D>) {
-  claim ScopeExtent.of(header.scope_in(outer)) == ScopeExtent.of(outer).enter(header)
+pub proof fn measures_scope<D: Dialect>(outer: Scope<D>, header: Header<D>, joiner: [D.Part]?) {
+  claim ScopeExtent.of(header.scope_in(outer, joiner))
+    == ScopeExtent.of(outer).enter(header, joiner)
 
   measures_pairs(outer.conditions, header.conditions)
-  measures_selectors(header.selectors, outer.selectors, header.joiner)
+  measures_selectors(header.selectors, outer.selectors, joiner)
 }
 
 pub proof fn measures_section<D: Dialect>(section: Section<D>) {

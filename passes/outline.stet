@@ -15,6 +15,7 @@ pub type Outline<D: Dialect> {
   pub readonly headers: List<Header<D>>,
   // Every declaration, in the order that they were written.
   pub readonly runs: List<Run<D>>,
+  pub readonly joiner: [D.Part],
 }
   claim every at, header in @headers {
     if header.parent is some(parent) { parent < at }
@@ -26,9 +27,9 @@ pub data Header<D: Dialect> {
   // The position of the enclosing block's header.
   parent: Size?,
   selectors: List<List<Piece<D.Part>>>,
-  // What joins the parent to a selector that doesn't refer to it, or none outside every selector.
-  joiner: [D.Part]?,
   conditions: List<List<D.Condition>>,
+  // Whether the block's items are inside a selector, either its own or one around it.
+  is_in_selector: Bool,
 }
 
 // Declarations that follow each other in one block, with no nested block between them. A block
@@ -43,8 +44,6 @@ pub data Run<D: Dialect> {
 type OpenBlock<D: Dialect> {
   header: Size,
   source: read D.Source,
-  // Whether this block or one around it has a selector.
-  has_selector: Bool,
   rest: [Item<D>],
   inside: ProofOnly<Place<D>>,
 }
@@ -57,31 +56,45 @@ pub fn Outline.of(blocks: [Block<D>], joiner: [D.Part]) -> Outline<D> {
   claim succeeds == meaning.orphans(blocks).is_empty()
   claim if fails NoParent(orphan) { meaning.orphans(blocks).first() == orphan.source }
 
-  var outline = Outline<D> { headers: [], runs: [] }
+  var outline = Outline<D> { headers: [], runs: [], joiner }
   for at, block in blocks {
     // The blocks so far are laid out, and had no orphan.
     invariant identical(outline.sections(), meaning.sections(blocks[..at], joiner))
     invariant meaning.orphans(blocks) == meaning.orphans(blocks[at..])
 
-    outline.add_tree(block, joiner)
+    outline.add_tree(block)
   }
 
   outline
 }
 
-fn Outline.add_tree(edit self, root: Block<D>, joiner: [D.Part]) {
-  from root, joiner
+// What joins this parent to a nested selector that doesn't refer to it, or none outside every
+// selector.
+pub fn Outline.joiner_for(self, parent: Size?) -> [D.Part]? {
+  proved require if parent is some(at) { at < @headers.size }
 
-  spec whole = (old self).sections() + top_place<D>(joiner).sections(root)
+  if @is_in_selector(parent) { @joiner } else { none }
+}
+
+fn Outline.is_in_selector(self, parent: Size?) -> Bool {
+  proved require if parent is some(at) { at < @headers.size }
+
+  parent is some(at) and @headers[at].is_in_selector
+}
+
+fn Outline.add_tree(edit self, root: Block<D>) {
+  from root
+
+  spec whole = (old self).sections() + top_place<D>(old @joiner).sections(root)
 
   claim if succeeds { identical(@sections(), whole) }
   claim succeeds == meaning.orphans_at(root).is_empty()
   claim if fails NoParent(orphan) { meaning.orphans_at(root).first() == orphan.source }
 
-  var stack: List<OpenBlock<D>> = [@open(root, none, false, joiner)]
+  var stack: List<OpenBlock<D>> = [@open(root, none)]
   while stack.pop() is some(current) {
     invariant every open in stack { open.header < @headers.size }
-    invariant every open in stack { open.is_in(@headers, joiner) }
+    invariant every open in stack { open.is_in(@headers, @joiner) }
     invariant identical(@sections() + pending(stack), whole)
     invariant pending_orphans(stack) == meaning.orphans_at(root)
 
@@ -94,7 +107,7 @@ fn Outline.add_tree(edit self, root: Block<D>, joiner: [D.Part]) {
     first = current.rest.first() else continue
     match first {
       :block(block) => {
-        inner = @open(block, current.header, current.has_selector, joiner)
+        inner = @open(block, current.header)
 
         // This lemma and the next keep the proof short, since each importer repeats some of it.
         proof opening_moves_on(stack, current, block, inner)
@@ -112,52 +125,46 @@ fn Outline.add_tree(edit self, root: Block<D>, joiner: [D.Part]) {
   }
 }
 
-fn Outline.open(
-  edit self,
-  take block: read Block<D>,
-  parent: Size?,
-  is_in_selector: Bool,
-  take joiner: [D.Part],
-) -> OpenBlock<D> {
+// Adds a block's header, below its parent's.
+fn Outline.open(edit self, take block: read Block<D>, parent: Size?) -> OpenBlock<D> {
   from block
-  spec place = place_of(old @headers, parent, is_in_selector, old joiner)
+  spec place = place_of(old @headers, old @joiner, parent)
 
   proved require if parent is some(outer) { outer < @headers.size }
   claim if succeeds {
     @headers.size == old @headers.size + 1 and @runs.size <= old @runs.size + 1
   }
 
-  claim fails == (not is_in_selector and block.selectors.any(selector => selector.has(:parent)))
+  claim fails
+    == (not place.is_in_selector and block.selectors.any(selector => selector.has(:parent)))
   claim if fails NoParent(orphan) { orphan.source == block.source }
   claim if succeeds {
     identical(result.inside, place.inside(block))
-      and result.is_in(@headers, joiner)
+      and result.is_in(@headers, @joiner)
       and identical(@sections(), (old self).sections() + place.inside(block).bare_section(block))
       and every at in 0..old @headers.size {
-        identical(scope_of(@headers, at), scope_of(old @headers, at))
+        identical(place_of(@headers, @joiner, at), place_of(old @headers, @joiner, at))
       }
   }
 
+  is_in_selector = @is_in_selector(parent)
   if not is_in_selector and block.selectors.any(selector => selector.has(:parent)) {
     fail NoParent { source: block.source }
   }
 
+  header = @headers.size
+
+  // The later passes multiply by a header's alternatives, and none at all would leave no rules. So
+  // a block with no selectors gets a bare reference, which keeps its parent's, or the empty one at
+  // the top. In the same way, one with no conditions gets an empty list, which adds none.
   @headers.push(Header {
     parent,
     selectors: if block.selectors.is_empty() { [[:parent]] } else { block.selectors },
-    joiner: if is_in_selector { joiner } else { none },
     conditions: if block.conditions.is_empty() { [[]] } else { block.conditions },
+    is_in_selector: is_in_selector or not block.selectors.is_empty(),
   })
 
-  header = @headers.size - 1
-  proof pairs_with_nothing(place.scope.conditions)
-  proof if block.selectors.is_empty() {
-    parent_alone(place.scope.selectors, @headers[header].joiner)
-  } else {
-    resolves_as_written(place, block.selectors, @headers[header].joiner)
-  }
-
-  prove identical(scope_of(@headers, header), place.inside(block).scope)
+  proof opening_enters(@headers, @joiner, block)
   if block.items.all(item => item is :block(_)) {
     @runs.push(Run { header, source: block.source, declarations: [] })
   }
@@ -165,7 +172,6 @@ fn Outline.open(
   OpenBlock {
     header,
     source: block.source,
-    has_selector: is_in_selector or not block.selectors.is_empty(),
     rest: block.items,
     inside: proof_only(place.inside(block)),
   }
@@ -197,26 +203,28 @@ pub spec fn Run.traced(self) -> [Traced<D>] {
 
 // What an outline stands for.
 pub spec fn Outline.sections(self) -> [Section<D>] {
-  @runs.map(run => Section { scope: scope_of(@headers, run.header), declarations: run.traced() })
+  @runs.map(run => Section {
+    scope: scope_of(@headers, @joiner, run.header),
+    declarations: run.traced(),
+  })
 }
 
 // The scope of the header at a position, or the top scope if there's no such header.
-pub spec fn scope_of<D: Dialect>(headers: [Header<D>], at: Int) -> Scope<D> {
+pub spec fn scope_of<D: Dialect>(headers: [Header<D>], joiner: [D.Part], at: Int) -> Scope<D> {
   decreases max(at, 0)
 
   header = headers.get(at) else return top_scope<D>()
-  outer = if header.parent is some(parent) and parent < at {
-    scope_of(headers, parent)
+  if header.parent is some(parent) and parent < at {
+    outer = scope_of(headers, joiner, parent)
+    header.scope_in(outer, if headers[parent].is_in_selector { some(joiner) } else { none })
   } else {
-    top_scope<D>()
+    header.scope_in(top_scope<D>(), none)
   }
-
-  header.scope_in(outer)
 }
 
-pub spec fn Header.scope_in(self, outer: Scope<D>) -> Scope<D> {
+pub spec fn Header.scope_in(self, outer: Scope<D>, joiner: [D.Part]?) -> Scope<D> {
   Scope {
     conditions: pairs(outer.conditions, @conditions),
-    selectors: all_resolved(@selectors, outer.selectors, @joiner),
+    selectors: all_resolved(@selectors, outer.selectors, joiner),
   }
 }

@@ -17,7 +17,7 @@ spec fn pending_weight<D: Dialect>(stack: [OpenBlock<D>]) -> Int {
 
 spec fn pending_orphans<D: Dialect>(stack: [OpenBlock<D>]) -> [D.Source] {
   top = stack.last() else return []
-  (if top.has_selector { [] } else { meaning.orphans_in(top.rest) })
+  (if top.inside.is_in_selector { [] } else { meaning.orphans_in(top.rest) })
     + pending_orphans(stack[..stack.size - 1])
 }
 
@@ -34,8 +34,8 @@ proof fn opening_moves_on<D: Dialect>(
   require current.rest.first() is some(:block(first)) and identical(first, block)
   require identical(inner.rest, block.items), identical(inner.source, block.source)
   require identical(inner.inside, current.inside.inside(block))
-  require inner.has_selector == (current.has_selector or not block.selectors.is_empty())
-  require current.has_selector or not block.selectors.any(selector => selector.has(:parent))
+  require current.inside.is_in_selector
+    or not block.selectors.any(selector => selector.has(:parent))
 
   claim identical(pending(before), inner.inside.bare_section(block) + pending(after))
   claim pending_orphans(after) == pending_orphans(before)
@@ -65,17 +65,40 @@ proof fn declarations_are_not_orphans<D: Dialect>(items: [Item<D>], source: D.So
 }
 
 spec fn OpenBlock.is_in(self, headers: [Header<D>], joiner: [D.Part]) -> Bool {
-  identical(@inside, place_of(headers, some(@header), @has_selector, joiner))
+  identical(@inside, place_of(headers, joiner, some(@header)))
 }
 
-spec fn place_of<D: Dialect>(
-  headers: [Header<D>],
-  parent: Size?,
-  is_in_selector: Bool,
-  joiner: [D.Part],
-) -> Place<D> {
-  scope = if parent is some(at) { scope_of(headers, at) } else { top_scope<D>() }
-  Place { scope, is_in_selector, joiner }
+// Where a block with this parent is written.
+spec fn place_of<D: Dialect>(headers: [Header<D>], joiner: [D.Part], parent: Size?) -> Place<D> {
+  at = parent else return top_place<D>(joiner)
+  Place {
+    scope: scope_of(headers, joiner, at),
+    is_in_selector: headers.get(at) is some(header) and header.is_in_selector,
+    joiner,
+  }
+}
+
+// The last header, which was made from this block, has the scope that's inside the block.
+proof fn opening_enters<D: Dialect>(headers: [Header<D>], joiner: [D.Part], block: Block<D>) {
+  require headers.size > 0
+
+  spec last = headers.size - 1
+  spec header = headers[last]
+  spec place = place_of(headers, joiner, header.parent)
+
+  require if header.parent is some(parent) { parent < last }
+  require header.selectors == if block.selectors.is_empty() { [[:parent]] } else { block.selectors }
+  require header.conditions == if block.conditions.is_empty() { [[]] } else { block.conditions }
+
+  claim identical(scope_of(headers, joiner, last), place.inside(block).scope)
+
+  joining = if place.is_in_selector { some(joiner) } else { none }
+  pairs_with_nothing(place.scope.conditions)
+  if block.selectors.is_empty() {
+    parent_alone(place.scope.selectors, joining)
+  } else {
+    resolves_as_written(place, block.selectors, joining)
+  }
 }
 
 proof fn resolves_as_written<D: Dialect>(
