@@ -195,6 +195,8 @@ pub spec fn kept<D: Dialect>(dialect: D, combinations: [Combination<D>]) -> [Com
     .filter(each => each.declarations.size > 0 and not each.is_contradictory(dialect))
 }
 
+// The first copy of each item, so that the outermost condition stays. Leaving repeats out of rules
+// and groups keeps the last instead. This name can't change, since importers' proofs may use it.
 pub spec fn without_repeats<T: Key>(items: [T]) -> [T] {
   claim result.size <= items.size
   claim every item: T { result.has(item) == items.has(item) }

@@ -85,8 +85,8 @@ pub proof fn rules_without_repeats_keep_the_winner<D: Dialect of Key>(
   rules: [Rule<D>],
   query: Query<D>,
 ) {
-  claim if unnest.rules_without_repeats(dialect, rules) returns tidied {
-    identical(query.flat_winner(dialect, tidied), query.flat_winner(dialect, rules))
+  claim if unnest.rules_without_repeats(dialect, rules) returns after {
+    identical(query.flat_winner(dialect, after), query.flat_winner(dialect, rules))
   }
 }
 
@@ -95,8 +95,8 @@ pub proof fn groups_without_repeats_keep_the_winner<D: Dialect of Key>(
   groups: [Group<D>],
   query: Query<D>,
 ) {
-  claim if unnest.groups_without_repeats(dialect, groups) returns tidied {
-    identical(query.group_winner(dialect, tidied), query.group_winner(dialect, groups))
+  claim if unnest.groups_without_repeats(dialect, groups) returns after {
+    identical(query.group_winner(dialect, after), query.group_winner(dialect, groups))
   }
 }
 

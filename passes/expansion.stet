@@ -88,7 +88,7 @@ fn Scope.rules(self, dialect: D, declarations: [Traced<D>]) -> List<Rule<D>> {
     )
 
     spec done = as_combinations(flat)
-    conditions = without_repeats(written)
+    conditions = first_copies(written)
     for column, selector in @selectors {
       invariant identical(
         as_combinations(flat),
@@ -108,7 +108,7 @@ fn Scope.rules(self, dialect: D, declarations: [Traced<D>]) -> List<Rule<D>> {
   flat
 }
 
-fn without_repeats<T: Key + Copy + Owned>(items: [T]) -> List<T> {
+fn first_copies<T: Key + Copy + Owned>(items: [T]) -> List<T> {
   claim identical(result, meaning.without_repeats(items))
 
   var seen = Set<T>()

@@ -88,7 +88,7 @@ fn Merger.add(edit self, dialect: D, take rule: Rule<D>) {
 
   target = (rule.conditions, rule.selector)
   if @last_with_target.get(target) is some(earlier)
-      and not @setters.blocks(dialect, rule, earlier) {
+      and not @setters.are_in_the_way(dialect, rule, earlier) {
     @setters.record(dialect, rule, earlier)
     @rules[earlier].declarations.append(take rule.declarations)
     proof if was_indexed { moving_up(dialect, old @rules, @rules, earlier, old rule) }

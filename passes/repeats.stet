@@ -58,14 +58,14 @@ fn from_rule<D: Dialect of Key>(dialect: D, take rule: Rule<D>) -> Rule<D> {
 
   kept = kept_declarations(dialect, rule.declarations.map(traced => traced.declaration))
   proof all_are_kept(kept, rule.declarations.size)
-  tidied = Rule { ..rule, declarations: picked(rule.declarations, kept) }
+  after = Rule { ..rule, declarations: picked(rule.declarations, kept) }
   prove every query: Query<D> {
-    identical(query.rule_winner(dialect, tidied), query.rule_winner(dialect, old rule))
+    identical(query.rule_winner(dialect, after), query.rule_winner(dialect, old rule))
   } by {
-    last_setter_stays(dialect, query, tidied, old rule, kept)
+    last_setter_stays(dialect, query, after, old rule, kept)
   }
 
-  tidied
+  after
 }
 
 fn from_group<D: Dialect of Key>(dialect: D, take group: Group<D>) -> Group<D> {
@@ -83,7 +83,7 @@ fn from_group<D: Dialect of Key>(dialect: D, take group: Group<D>) -> Group<D> {
     any at in listed { group.selectors[at] == selector }
   }
 
-  tidied = Group {
+  after = Group {
     conditions: group.conditions,
     selectors: picked(group.selectors, listed),
     declarations: kept.map(at => {
@@ -93,12 +93,12 @@ fn from_group<D: Dialect of Key>(dialect: D, take group: Group<D>) -> Group<D> {
   }
 
   prove every query: Query<D> {
-    identical(query.winner_in(dialect, tidied), query.winner_in(dialect, old group))
+    identical(query.winner_in(dialect, after), query.winner_in(dialect, old group))
   } by {
-    winner_stays(dialect, query, tidied, old group, listed, kept)
+    winner_stays(dialect, query, after, old group, listed, kept)
   }
 
-  tidied
+  after
 }
 
 fn kept_declarations<D: Dialect of Key>(dialect: D, declarations: [D.Declaration]) -> List<Size> {

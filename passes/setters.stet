@@ -11,7 +11,7 @@ pub type Setters<D: Dialect> { pub readonly last: Map<D.Property, Size> }
 pub fn Setters.new() -> Setters<D> { Setters { last: Map() } }
 
 // Whether one of this rule's properties is set after this position.
-pub fn Setters.blocks(self, dialect: D, rule: Rule<D>, position: Size) -> Bool {
+pub fn Setters.are_in_the_way(self, dialect: D, rule: Rule<D>, position: Size) -> Bool {
   claim result == any property: D.Property {
     rule.sets(dialect, property) and @is_set_after(property, position)
   }

@@ -90,7 +90,7 @@ fn Sharer.add(edit self, dialect: D, take rule: Rule<D>, cap: Cap?) {
     body = (rule.conditions, rule.declarations.map(traced => traced.declaration))
     if @last_with_body.get(body) is some(earlier)
         and not is_full(@groups[earlier], cap)
-        and not @setters.blocks(dialect, rule, earlier) {
+        and not @setters.are_in_the_way(dialect, rule, earlier) {
       // That group already sets all of this rule's properties, so there's nothing to record.
       add_selector(edit @groups[earlier], rule)
       proof if was_sound { joining(dialect, old @groups, @groups, earlier, old rule) }

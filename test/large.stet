@@ -130,21 +130,21 @@ fn without_repeats(blocks: [Block<Numbers>]) -> (List<Rule<Numbers>>, List<Group
   (rules, groups)
 }
 
-fn thins_a_million_declarations(different: Int) -> Bool {
+fn leaves_repeats_out_of_declarations(different: Int) -> Bool {
   items = List.filled_by(1_000_000, n => Item<Numbers>.declaration(n % different))
   without_repeats([Block { source: 0, items }]) is ([rule], [group])
     and rule.declarations.size == different
     and group.declarations.size == different
 }
 
-fn thins_a_million_selectors(different: Int) -> Bool {
+fn leaves_repeats_out_of_selectors(different: Int) -> Bool {
   blocks = [block(List.filled_by(1_000_000, n => [:part(n % different)]), :declaration(0))]
   without_repeats(blocks) is (_, [group])
     and group.selectors.size == different
     and group.declarations[0].sources.size == different
 }
 
-fn thins_a_million_small_rules() -> Bool {
+fn leaves_repeats_out_of_small_rules() -> Bool {
   blocks = List.filled_by(1_000_000, n => Block<Numbers> {
     source: 0,
     selectors: [[:part(n)]],
@@ -186,9 +186,9 @@ fn main() {
   }
 
   for different in [1, 500_000, 1_000_000] {
-    check("{different} different declarations", () => thins_a_million_declarations(different))
-    check("{different} different selectors", () => thins_a_million_selectors(different))
+    check("{different} different declarations", () => leaves_repeats_out_of_declarations(different))
+    check("{different} different selectors", () => leaves_repeats_out_of_selectors(different))
   }
 
-  check("a repeat each", thins_a_million_small_rules)
+  check("a repeat each", leaves_repeats_out_of_small_rules)
 }

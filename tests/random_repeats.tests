@@ -30,16 +30,16 @@ test "without repeats, each selector has the same declarations, and the same one
     groups = unnest.groups_without_repeats(dialect, unnest.group_rules(dialect, rules, cap))
     expect groups.all(group => Set.of(group.selectors).size == group.selectors.size)
 
-    for tidied in [flat, ungrouped(groups)] {
-      for rule in tidied {
+    for without_repeats in [flat, ungrouped(groups)] {
+      for rule in without_repeats {
         setters =
           rule.declarations.map(traced => traced.declaration).filter(each => each.sets.size > 0)
         expect Set.of(setters).size == setters.size
       }
 
-      expect given(tidied) == given(rules)
-      expect Set.of(tally(rules).keys()).has_all(Set.of(tally(tidied).keys()))
-      expect_same_winners(edit rng, tidied, rules)
+      expect given(without_repeats) == given(rules)
+      expect Set.of(tally(rules).keys()).has_all(Set.of(tally(without_repeats).keys()))
+      expect_same_winners(edit rng, without_repeats, rules)
     }
   }
 }
