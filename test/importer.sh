@@ -41,7 +41,13 @@ readme_example 2 > src/main.stet
 expect_output "the README's example of groups" 'a, b, c { color: red from [1, 1, 2] }
 ::-moz-selection { color: red from [2] }'
 
-# That example doesn't build with a cap below 1.
+readme_example 3 > src/main.stet
+expect_output "the README's example of leaving out repeats" 'rule: a { gap: 0; color: red }
+rule: b { gap: 0; color: red }
+rule: a { gap: 0; color: red }
+group: b, a { gap: 0; color: red }'
+
+# The example of groups doesn't build with a cap below 1.
 readme_example 2 | sed 's/cap: 4096/cap: 0/' > src/main.stet
 if stet check > refused.txt 2>&1; then fail "a cap of 0 was accepted"; fi
 grep 'clause of `Cap`' refused.txt || { cat refused.txt; fail "the refusal isn't about the cap"; }
