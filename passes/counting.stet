@@ -48,6 +48,7 @@ fn tally_scopes<D: Dialect>(outline: Outline<D>) -> List<ScopeTally> {
     outer = if header.parent is some(parent) { scopes[parent] } else { top }
     joiner = outline.joiner_for(header.parent)
     proof if header.parent is some(parent) {
+      // A nested block is measured from its parent's scope, and any other from the top.
       extents.measures_scope(scope_of(outline.headers, outline.joiner, parent), header, joiner)
     } else {
       extents.measures_scope(top_scope<D>(), header, joiner)

@@ -219,9 +219,11 @@ proof fn size_shrinks<D: Dialect>(
   }
 
   sum_by_target(after, before, rule => size_of(rule))
+
+  // The given groups have their rules' size,
   size_of_groups(before, given)
 
-  // The groups on both sides have their rules' size.
+  // and so do the merged ones.
   size_of_groups(after, merged)
 }
 

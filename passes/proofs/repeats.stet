@@ -103,6 +103,8 @@ proof fn rules_keep_the_winner<D: Dialect of Key>(
   if last >= 0 {
     rules_keep_the_winner(dialect, query, after[..last], before[..last])
     proved.last_rule_wins(dialect, query, after)
+
+    // The last rule has the same winner on both sides.
     proved.last_rule_wins(dialect, query, before)
   }
 }
