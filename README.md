@@ -241,7 +241,7 @@ The compiler proves these promises for every input, and for any dialect whose fu
 
 ### Where the proofs stop
 
-- **They trust your dialect.** They take its word for what a declaration sets and what's contradictory. [demo/proved.stet](demo/proved.stet) shows how to prove that an `is_contradictory` never rules out something that can apply.
+- **They trust your dialect.** They take its word for what a declaration sets and what's contradictory. [demo/proved.stet](demo/proved.stet) proves that the demo's `is_contradictory` never rules out something that can apply. Your own program can't copy that proof as it stands, since proved.stet is private to the package.
 - **The order of fallbacks is only proved for flattening.** After grouping or leaving out repeats, the winner is proved, but the order of the declarations that it overrides is only tested.
 - **What `:parent` means is only defined once,** in meaning.stet. proved.stet would catch a slip there about order, conditions or dropping, but not about how parents are substituted.
 
